@@ -1,0 +1,132 @@
+// The rules that each node follows. A node has no clock, card or network of its own: `step` is told
+// the time and what has arrived, and returns what to flush and what to send.
+import ./card { Card, Flush, Header }
+import ./entries { Entry, Position, Term, end_of }
+import ./members { NodeId, member_count }
+import ./messages { Body, Message }
+import ./quorum { Group, bare_majority, nobody, size_of }
+
+part node/election
+
+const heartbeat_interval = 20ms
+
+// Each node waits a different time, so that their elections seldom collide.
+fn election_timeout(id: NodeId) -> Duration { 150ms + 30ms * id }
+
+type Role =
+  | waiting            // It knows of no live leader.
+  | canvassing(Group)  // These members would vote for it.
+  | candidate(Group)   // These members have voted for it.
+  | leader
+
+pub type Node {
+  pub readonly id: NodeId,
+  pub readonly header: Header,
+  pub readonly log: List<Entry>,
+  saved_header: Header,
+  flushed: Size,  // This much of the log is also on the card.
+  role: Role,
+  timeout_at: Duration,
+  announce_at: Duration,
+}
+
+// The flush has to finish before anything else here leaves the machine, and before the next step.
+pub data Output { flush: Flush?, messages: List<Message> }
+
+// Starts a node from what's on its card.
+pub fn Node.boot(id: NodeId, card: Card, now: Duration) -> Node {
+  Node {
+    id,
+    header: card.header,
+    log: card.log,
+    saved_header: card.header,
+    flushed: card.log.size,
+    role: :waiting,
+    timeout_at: now + election_timeout(id),
+    announce_at: now,
+  }
+}
+
+pub fn Node.is_leader(self) -> Bool { @role is :leader }
+
+// Handles all that has arrived since the last step, with at most one flush.
+pub fn Node.step(edit self, now: Duration, arrived: [Message]) -> Output {
+  var messages = List<Message>()
+  for message in arrived {
+    if @receive(now, message) is some(reply) { messages.push(@message_to(message.from, reply)) }
+  }
+
+  if now >= @timeout_at { @time_out(now) }
+  flush = @flush_if_needed()
+  messages.append(@announce(now))
+  Output { flush, messages }
+}
+
+// Returns the reply, if there is one.
+fn Node.receive(edit self, now: Duration, message: Message) -> Body? {
+  // The sender of an old message will hear of the new term, since no node stays quiet for long.
+  if message.term < @header.term { return none }
+  if message.term > @header.term { @enter_term(now, message.term) }
+  match message.body {
+    :canvass(end) => if @would_support(end) { return :support }
+    :support => @count_support(now, message.from)
+    :request_vote(end) => if @cast_vote(now, message.from, end) { return :vote }
+    :vote => @count_vote(now, message.from)
+  }
+
+  none
+}
+
+fn Node.enter_term(edit self, now: Duration, term: Term) {
+  @header.term = term
+  @header.vote = none
+  @take_role(now, :waiting)
+}
+
+fn Node.take_role(edit self, now: Duration, take role: Role) {
+  @role = role
+  @timeout_at = now + election_timeout(@id)
+  @announce_at = now
+}
+
+fn Node.time_out(edit self, now: Duration) {
+  if not @is_leader() { @take_role(now, :canvassing(only(@id))) }
+}
+
+fn Node.flush_if_needed(edit self) -> Flush? {
+  if @header == @saved_header and @flushed == @log.size { return none }
+  flush = Flush { header: @header, keep: @flushed, entries: @log[@flushed..] }
+  @saved_header = @header
+  @flushed = @log.size
+  flush
+}
+
+// Returns what the node says unasked. It says it again at each heartbeat, in case it was lost.
+fn Node.announce(edit self, now: Duration) -> List<Message> {
+  is_due = now >= @announce_at
+  if is_due { @announce_at = now + heartbeat_interval }
+  match @role {
+    :canvassing(supporters) if is_due => @to_all_but(supporters, :canvass(end_of(@log)))
+    :candidate(voters) if is_due => @to_all_but(voters, :request_vote(end_of(@log)))
+    else => []
+  }
+}
+
+fn Node.message_to(self, to: NodeId, take body: Body) -> Message {
+  Message { from: @id, to, term: @header.term, body }
+}
+
+fn Node.to_all_but(self, skipped: Group, body: Body) -> List<Message> {
+  var messages = List<Message>()
+  for to in 0..member_count {
+    if not skipped[to] { messages.push(@message_to(to, body)) }
+  }
+
+  messages
+}
+
+fn only(id: NodeId) -> Group {
+  var group = nobody
+  group[id] = true
+  group
+}

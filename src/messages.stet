@@ -1,6 +1,7 @@
 // What the nodes say to each other. Any message may be lost, late or delivered twice.
-import ./entries { Position, Term }
+import ./entries { Entry, Position, Term }
 import ./members { NodeId }
+import ./quorum { Confirmed }
 
 pub data Message { from: NodeId, to: NodeId, term: Term, body: Body }
 
@@ -9,3 +10,9 @@ pub type Body =
   | support                 // I would.
   | request_vote(Position)  // Vote for a log that ends here.
   | vote                    // I have.
+  | append(Append)          // Add these entries.
+  | accepted(Confirmed)     // I have this much of your log.
+  | rejected(Size)          // They don't fit my log. Send all that comes after this many.
+
+// The entries run to the end of the leader's log.
+pub data Append { after: Position, entries: List<Entry>, committed: Size }

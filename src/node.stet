@@ -1,14 +1,15 @@
 // The rules that each node follows. A node has no clock, card or network of its own: `step` is told
 // the time and what has arrived, and returns what to flush and what to send.
 import ./card { Card, Flush, Header }
-import ./entries { Entry, Position, Term, end_of }
+import ./entries { Entry, Position, Term, WriteId, end_of, reaches, shared_size }
 import ./members { NodeId, member_count }
-import ./messages { Body, Message }
-import ./quorum { Group, bare_majority, nobody, size_of }
+import ./messages { Append, Body, Message }
+import ./quorum { Basis, Confirmed, Group, bare_majority, commit_basis, nobody, size_of }
 
-part node/election
+part node/election, node/follower, node/leader
 
 const heartbeat_interval = 20ms
+const longest_silence = 70ms  // After this, three heartbeats have been missed.
 
 // Each node waits a different time, so that their elections seldom collide.
 fn election_timeout(id: NodeId) -> Duration { 150ms + 30ms * id }
@@ -17,12 +18,14 @@ type Role =
   | waiting            // It knows of no live leader.
   | canvassing(Group)  // These members would vote for it.
   | candidate(Group)   // These members have voted for it.
-  | leader
+  | follower(Following)
+  | leader(Leadership)
 
 pub type Node {
   pub readonly id: NodeId,
   pub readonly header: Header,
   pub readonly log: List<Entry>,
+  pub readonly committed: Size = 0,
   saved_header: Header,
   flushed: Size,  // This much of the log is also on the card.
   role: Role,
@@ -30,8 +33,13 @@ pub type Node {
   announce_at: Duration,
 }
 
+pub type Input = message(Message) | write(WriteId)
+
+// Tells the client that its write is committed, as the entry at `index`.
+pub data Ack { write: WriteId, index: Size, basis: Basis }
+
 // The flush has to finish before anything else here leaves the machine, and before the next step.
-pub data Output { flush: Flush?, messages: List<Message> }
+pub data Output { flush: Flush?, messages: List<Message>, acks: List<Ack> }
 
 // Starts a node from what's on its card.
 pub fn Node.boot(id: NodeId, card: Card, now: Duration) -> Node {
@@ -47,19 +55,27 @@ pub fn Node.boot(id: NodeId, card: Card, now: Duration) -> Node {
   }
 }
 
-pub fn Node.is_leader(self) -> Bool { @role is :leader }
+pub fn Node.is_leader(self) -> Bool { @role is :leader(_) }
 
 // Handles all that has arrived since the last step, with at most one flush.
-pub fn Node.step(edit self, now: Duration, arrived: [Message]) -> Output {
+pub fn Node.step(edit self, now: Duration, inputs: [Input]) -> Output {
   var messages = List<Message>()
-  for message in arrived {
-    if @receive(now, message) is some(reply) { messages.push(@message_to(message.from, reply)) }
+  for input in inputs {
+    match input {
+      :write(write) => @propose(write)
+      :message(message) => if @receive(now, message) is some(reply) {
+        messages.push(@message_to(message.from, reply))
+      }
+    }
   }
 
+  @watch_leader(now)
+  @watch_followers(now)
   if now >= @timeout_at { @time_out(now) }
   flush = @flush_if_needed()
+  acks = @commit()
   messages.append(@announce(now))
-  Output { flush, messages }
+  Output { flush, messages, acks }
 }
 
 // Returns the reply, if there is one.
@@ -72,6 +88,13 @@ fn Node.receive(edit self, now: Duration, message: Message) -> Body? {
     :support => @count_support(now, message.from)
     :request_vote(end) => if @cast_vote(now, message.from, end) { return :vote }
     :vote => @count_vote(now, message.from)
+    :append(append) => return @follow(now, message.from, append)
+    :accepted(confirmed) => if edit @role is :leader(leadership) {
+      leadership.note_accepted(now, message.from, confirmed)
+    }
+    :rejected(size) => if edit @role is :leader(leadership) {
+      leadership.sent[message.from] = min(leadership.sent[message.from], size)
+    }
   }
 
   none
@@ -89,9 +112,7 @@ fn Node.take_role(edit self, now: Duration, take role: Role) {
   @announce_at = now
 }
 
-fn Node.time_out(edit self, now: Duration) {
-  if not @is_leader() { @take_role(now, :canvassing(only(@id))) }
-}
+fn Node.time_out(edit self, now: Duration) { @take_role(now, :canvassing(only(@id))) }
 
 fn Node.flush_if_needed(edit self) -> Flush? {
   if @header == @saved_header and @flushed == @log.size { return none }
@@ -108,6 +129,8 @@ fn Node.announce(edit self, now: Duration) -> List<Message> {
   match @role {
     :canvassing(supporters) if is_due => @to_all_but(supporters, :canvass(end_of(@log)))
     :candidate(voters) if is_due => @to_all_but(voters, :request_vote(end_of(@log)))
+    :follower(_) => @confirm()
+    :leader(_) => @send_appends(is_due)
     else => []
   }
 }

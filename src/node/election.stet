@@ -3,7 +3,8 @@
 part of node
 
 fn Node.would_support(self, end: Position) -> Bool {
-  not @is_leader() and not end.is_behind(end_of(@log))
+  has_leader = @role is :leader(_) | :follower(_)
+  not has_leader and not end.is_behind(end_of(@log))
 }
 
 fn Node.count_support(edit self, now: Duration, supporter: NodeId) {
@@ -28,8 +29,6 @@ fn Node.cast_vote(edit self, now: Duration, candidate: NodeId, end: Position) ->
 fn Node.count_vote(edit self, now: Duration, voter: NodeId) {
   if edit @role is :candidate(voters) {
     voters[voter] = true
-    if size_of(voters) < bare_majority { return }
-    @log.push(Entry { term: @header.term, write: none })
-    @take_role(now, :leader)
+    if size_of(voters) >= bare_majority { @start_leading(now) }
   }
 }

@@ -1,7 +1,7 @@
 // What the nodes say to each other. Any message may be lost, late or delivered twice.
 import ./entries { Entry, Position, Term }
 import ./members { NodeId }
-import ./quorum { Confirmed }
+import ./quorum { Confirmed, Mode }
 
 pub data Message { from: NodeId, to: NodeId, term: Term, body: Body }
 
@@ -15,4 +15,4 @@ pub type Body =
   | rejected(Size)          // They don't fit my log. Send all that comes after this many.
 
 // The entries run to the end of the leader's log.
-pub data Append { after: Position, entries: List<Entry>, committed: Size }
+pub data Append { after: Position, entries: List<Entry>, committed: Size, mode: Mode }

@@ -1,20 +1,27 @@
 // The rules that each node follows. A node has no clock, card or network of its own: `step` is told
 // the time and what has arrived, and returns what to flush and what to send.
-import ./card { Card, Flush, Header }
+import ./card { Card, FastMark, Flush, Header }
 import ./entries { Entry, Position, Term, WriteId, end_of, reaches, shared_size }
 import ./members { NodeId, member_count }
 import ./messages { Append, Body, Message }
-import ./quorum { Basis, Confirmed, Group, bare_majority, commit_basis, nobody, size_of }
+import ./quorum {
+  Basis, Confirmed, Group, Mode, bare_majority, commit_basis, fast_quorum, nobody, size_of,
+}
 
 part node/election, node/follower, node/leader
 
 const heartbeat_interval = 20ms
 const longest_silence = 70ms  // After this, three heartbeats have been missed.
+const calm_period = 500ms     // Fast mode waits for this long without trouble.
 
 // Each node waits a different time, so that their elections seldom collide.
 fn election_timeout(id: NodeId) -> Duration { 150ms + 30ms * id }
 
+// A cluster that always flushes is what the savings are measured against.
+pub type Policy = flush_in_trouble | always_flush
+
 type Role =
+  | recovering         // It crashed in fast mode, and may have forgotten what it confirmed.
   | waiting            // It knows of no live leader.
   | canvassing(Group)  // These members would vote for it.
   | candidate(Group)   // These members have voted for it.
@@ -26,6 +33,7 @@ pub type Node {
   pub readonly header: Header,
   pub readonly log: List<Entry>,
   pub readonly committed: Size = 0,
+  policy: Policy,
   saved_header: Header,
   flushed: Size,  // This much of the log is also on the card.
   role: Role,
@@ -42,20 +50,27 @@ pub data Ack { write: WriteId, index: Size, basis: Basis }
 pub data Output { flush: Flush?, messages: List<Message>, acks: List<Ack> }
 
 // Starts a node from what's on its card.
-pub fn Node.boot(id: NodeId, card: Card, now: Duration) -> Node {
+pub fn Node.boot(id: NodeId, card: Card, policy: Policy, now: Duration) -> Node {
   Node {
     id,
     header: card.header,
     log: card.log,
+    policy,
     saved_header: card.header,
     flushed: card.log.size,
-    role: :waiting,
+    role: if card.header.mark is none { :waiting } else { :recovering },
     timeout_at: now + election_timeout(id),
     announce_at: now,
   }
 }
 
 pub fn Node.is_leader(self) -> Bool { @role is :leader(_) }
+
+pub fn Node.is_recovering(self) -> Bool { @role is :recovering }
+
+pub fn Node.mode(self) -> Mode {
+  if @header.mark is none or @is_recovering() { :careful } else { :fast }
+}
 
 // Handles all that has arrived since the last step, with at most one flush.
 pub fn Node.step(edit self, now: Duration, inputs: [Input]) -> Output {
@@ -83,6 +98,7 @@ fn Node.receive(edit self, now: Duration, message: Message) -> Body? {
   // The sender of an old message will hear of the new term, since no node stays quiet for long.
   if message.term < @header.term { return none }
   if message.term > @header.term { @enter_term(now, message.term) }
+  if @is_recovering() { return none }
   match message.body {
     :canvass(end) => if @would_support(end) { return :support }
     :support => @count_support(now, message.from)
@@ -103,7 +119,17 @@ fn Node.receive(edit self, now: Duration, message: Message) -> Body? {
 fn Node.enter_term(edit self, now: Duration, term: Term) {
   @header.term = term
   @header.vote = none
+  if @is_recovering() { return }
+  @header.mark = none
   @take_role(now, :waiting)
+}
+
+// Changing the mode changes the header, so the step ends with a flush.
+fn Node.set_mode(edit self, mode: Mode, leader: NodeId) {
+  @header.mark = match mode {
+    :fast => FastMark { term: @header.term, leader }
+    :careful => none
+  }
 }
 
 fn Node.take_role(edit self, now: Duration, take role: Role) {
@@ -112,10 +138,18 @@ fn Node.take_role(edit self, now: Duration, take role: Role) {
   @announce_at = now
 }
 
-fn Node.time_out(edit self, now: Duration) { @take_role(now, :canvassing(only(@id))) }
+fn Node.time_out(edit self, now: Duration) {
+  if @is_recovering() { return }
+  @header.mark = none
+  @take_role(now, :canvassing(only(@id)))
+}
 
 fn Node.flush_if_needed(edit self) -> Flush? {
-  if @header == @saved_header and @flushed == @log.size { return none }
+  // Only a card that's marked may lack entries.
+  if @header == @saved_header and (@flushed == @log.size or @header.mark is not none) {
+    return none
+  }
+
   flush = Flush { header: @header, keep: @flushed, entries: @log[@flushed..] }
   @saved_header = @header
   @flushed = @log.size

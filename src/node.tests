@@ -4,7 +4,7 @@
 type Bench { node: Node, card: Card, now: Duration = 0s }
 
 fn bench(id: NodeId, card: Card = Card {}) -> Bench {
-  Bench { node: Node.boot(id, card, 0s), card }
+  Bench { node: Node.boot(id, card, :flush_in_trouble, 0s), card }
 }
 
 fn Bench.step(edit self, inputs: [Input]) -> Output {
@@ -22,7 +22,7 @@ fn Bench.wait(edit self, time: Duration) -> Output {
   @step([])
 }
 
-fn Bench.reboot(edit self) { @node = Node.boot(@node.id, @card, @now) }
+fn Bench.reboot(edit self) { @node = Node.boot(@node.id, @card, :flush_in_trouble, @now) }
 
 fn Output.bodies(self) -> List<Body> { @messages.map(message => message.body) }
 
@@ -83,8 +83,8 @@ test "a leader gives way to a later term" {
 
 fn entry(term: Term, write: WriteId) -> Entry { Entry { term, write } }
 
-fn append(after: [Entry], entries: [Entry]) -> Body {
-  :append(Append { after: end_of(after), entries, committed: 0 })
+fn append(after: [Entry], entries: [Entry], mode: Mode = :careful) -> Body {
+  :append(Append { after: end_of(after), entries, committed: 0, mode })
 }
 
 fn on_card(size: Size) -> Body { :accepted(Confirmed { held: size, flushed: size }) }
@@ -133,4 +133,87 @@ test "a leader that hears from no majority steps down" {
   var a = new_leader()
   _ = a.wait(150ms)
   expect not a.node.is_leader()
+}
+
+// Fast mode
+
+fn in_memory(size: Size) -> Body { :accepted(Confirmed { held: size }) }
+
+// Lets time pass for a leader, while these followers answer its heartbeats.
+fn Bench.lead(edit self, followers: [NodeId], time: Duration) {
+  for _ in 0..time / 10ms {
+    for from in followers { _ = @hear(from, 1, on_card(1)) }
+    _ = @wait(10ms)
+  }
+}
+
+fn fast_leader() -> Bench {
+  var a = new_leader()
+  a.lead([1, 2, 3, 4], 500ms)
+  a
+}
+
+// B, which holds one write in memory alone.
+fn fast_follower() -> Bench {
+  var b = bench(1)
+  _ = b.hear(0, 1, append([], [], :fast))
+  _ = b.hear(0, 1, append([], [entry(1, 7)], :fast))
+  b
+}
+
+test "fast mode takes four healthy members and half a second of calm" {
+  var a = new_leader()
+  a.lead([1, 2], 2s)
+  a.lead([1, 2, 3], 490ms)
+  expect a.node.mode() == :careful
+  a.lead([1, 2, 3], 10ms)
+  expect a.node.mode() == :fast and a.card.header.mark == FastMark { term: 1, leader: 0 }
+}
+
+test "a write is acknowledged from memory by the fourth holder, with no flush" {
+  var a = fast_leader()
+  expect a.step([:write(7)]).flush is none
+  for from in 1..=2 { expect a.hear(from, 1, in_memory(2)).acks == [] }
+  expect a.hear(3, 1, in_memory(2)).acks == [Ack { write: 7, index: 1, basis: :memory }]
+  expect a.card.log.size == 1
+}
+
+test "a leader flushes when any follower goes quiet, and is fast again if four are left" {
+  var a = fast_leader()
+  _ = a.step([:write(7)])
+  a.lead([1, 2, 3], 70ms)
+  expect a.node.mode() == :careful and a.card.header.mark is none and a.card.log == a.node.log
+  a.lead([1, 2, 3], 500ms)
+  expect a.node.mode() == :fast
+}
+
+test "a follower marks its card before it confirms anything from memory" {
+  var b = bench(1)
+  _ = b.hear(0, 1, append([], [], :fast))
+  expect b.card.header.mark == FastMark { term: 1, leader: 0 }
+  output = b.hear(0, 1, append([], [entry(1, 7)], :fast))
+  expect output.flush is none and output.bodies() == [in_memory(1)]
+}
+
+test "a follower flushes when it misses heartbeats, is told to, or hears of a new term" {
+  var b = fast_follower()
+  _ = match each(0..3) {
+    0 => b.wait(71ms)
+    1 => b.hear(0, 1, append([entry(1, 7)], [], :careful))
+    else => b.hear(2, 2, :canvass(start))
+  }
+
+  expect b.card.header.mark is none and b.card.log == [entry(1, 7)]
+}
+
+test "a node that crashed in fast mode doesn't vote or stand, however often it restarts" {
+  var b = fast_follower()
+  for term in 2..5 {
+    b.reboot()
+    end = Position { term: 1, size: 9 }
+    expect not b.hear(2, term, :canvass(end)).bodies().has(:support)
+    expect not b.hear(2, term, :request_vote(end)).bodies().has(:vote)
+    expect not b.wait(1s).bodies().any(body => body is :canvass(_))
+    expect b.node.is_recovering()
+  }
 }

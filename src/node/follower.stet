@@ -17,6 +17,7 @@ fn Node.follow(edit self, now: Duration, leader: NodeId, append: Append) -> Body
     matched = max(matched else 0, append.after.size + append.entries.size)
   }
 
+  @set_mode(append.mode, leader)
   @take_role(now, :follower(Following { leader, heard_at: now, matched }))
   if fits { return none }
 
@@ -36,6 +37,7 @@ fn Node.merge(edit self, start: Size, entries: [Entry]) {
 
 fn Node.watch_leader(edit self, now: Duration) {
   if @role is :follower(following) and now - following.heard_at > longest_silence {
+    @header.mark = none
     @role = :waiting
   }
 }

@@ -1,4 +1,4 @@
-// Leading: sending the log to the followers, and acknowledging writes.
+// Leading: sending the log to the followers, choosing the mode, and acknowledging writes.
 part of node
 
 type Leadership {
@@ -6,10 +6,11 @@ type Leadership {
   sent: [Size; member_count],  // How much of the log each follower should have by now.
   // When each follower last accepted the log. It's none for those that aren't healthy.
   heard_at: [Duration?; member_count] = [none; member_count],
+  trouble_at: Duration,
 }
 
 fn Node.start_leading(edit self, now: Duration) {
-  @take_role(now, :leader(Leadership { sent: [@log.size; member_count] }))
+  @take_role(now, :leader(Leadership { sent: [@log.size; member_count], trouble_at: now }))
   @log.push(Entry { term: @header.term, write: none })
 }
 
@@ -28,16 +29,34 @@ fn Leadership.note_accepted(edit self, now: Duration, follower: NodeId, confirme
 // The leader counts itself.
 fn Leadership.healthy_count(self) -> Int { 1 + @heard_at.count(time => time is not none) }
 
+// The follower is gone, and so is whatever it held only in memory.
+fn Leadership.lose(edit self, now: Duration, follower: NodeId) {
+  if @heard_at[follower].take() is not none { @trouble_at = now }
+  @confirmed[follower].held = @confirmed[follower].flushed
+}
+
+// Losing any follower is trouble, and so is having none to spare.
+fn Leadership.check_health(edit self, now: Duration) {
+  for id in 0..member_count {
+    if @heard_at[id] is some(time) and now - time > longest_silence { @lose(now, id) }
+  }
+
+  if @healthy_count() < fast_quorum { @trouble_at = now }
+}
+
 fn Node.watch_followers(edit self, now: Duration) {
   if edit @role is :leader(leadership) {
-    for id in 0..member_count {
-      if leadership.heard_at[id] is some(time) and now - time > longest_silence {
-        leadership.heard_at[id] = none
-      }
-    }
+    leadership.check_health(now)
 
     // Without a majority, it soon times out and steps down.
     if leadership.healthy_count() >= bare_majority { @timeout_at = now + election_timeout(@id) }
+
+    is_calm = now - leadership.trouble_at >= calm_period
+    mode: Mode = if is_calm and @policy == :flush_in_trouble { :fast } else { :careful }
+    if mode != @mode() {
+      @set_mode(mode, @id)
+      @announce_at = now
+    }
   }
 }
 
@@ -46,10 +65,11 @@ fn Node.watch_followers(edit self, now: Duration) {
 // entry.
 fn Node.commit(edit self) -> List<Ack> {
   var acks = List<Ack>()
+  mode = @mode()
   if edit @role is :leader(leadership) {
     leadership.confirmed[@id] = Confirmed { held: @log.size, flushed: @flushed }
     while @committed < @log.size {
-      basis = commit_basis(leadership.confirmed, @committed + 1, :careful) else break
+      basis = commit_basis(leadership.confirmed, @committed + 1, mode) else break
       entry = @log[@committed]
       if entry.term == @header.term and entry.write is some(write) {
         acks.push(Ack { write, index: @committed, basis })
@@ -65,11 +85,18 @@ fn Node.commit(edit self) -> List<Ack> {
 // New entries go out at once. A heartbeat is an append that may have none.
 fn Node.send_appends(edit self, is_heartbeat: Bool) -> List<Message> {
   var messages = List<Message>()
+  mode = @mode()
   if edit @role is :leader(leadership) {
     for to in 0..member_count {
       sent = leadership.sent[to]
       if to == @id or (sent == @log.size and not is_heartbeat) { continue }
-      append = Append { after: end_of(@log[..sent]), entries: @log[sent..], committed: @committed }
+      append = Append {
+        after: end_of(@log[..sent]),
+        entries: @log[sent..],
+        committed: @committed,
+        mode,
+      }
+
       messages.push(Message { from: @id, to, term: @header.term, body: :append(append) })
       leadership.sent[to] = @log.size
     }

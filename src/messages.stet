@@ -1,4 +1,5 @@
 // What the nodes say to each other. Any message may be lost, late or delivered twice.
+import ./card { FastMark }
 import ./entries { Entry, Position, Term }
 import ./members { NodeId }
 import ./quorum { Confirmed, Mode }
@@ -13,6 +14,12 @@ pub type Body =
   | append(Append)          // Add these entries.
   | accepted(Confirmed)     // I have this much of your log.
   | rejected(Size)          // They don't fit my log. Send all that comes after this many.
+  | ask(Question)           // I crashed in fast mode. What may I have forgotten?
+  | answer(Answer)          // This is my log.
 
 // The entries run to the end of the leader's log.
 pub data Append { after: Position, entries: List<Entry>, committed: Size, mode: Mode }
+
+// `recovery` is the asker's count of recoveries, which the answer repeats.
+pub data Question { mark: FastMark, recovery: Int }
+pub data Answer { recovery: Int, log: List<Entry> }

@@ -3,12 +3,13 @@
 import ./card { Card, FastMark, Flush, Header }
 import ./entries { Entry, Position, Term, WriteId, end_of, reaches, shared_size }
 import ./members { NodeId, member_count }
-import ./messages { Append, Body, Message }
+import ./messages { Answer, Append, Body, Message, Question }
 import ./quorum {
   Basis, Confirmed, Group, Mode, bare_majority, commit_basis, fast_quorum, nobody, size_of,
+  witness_quorum,
 }
 
-part node/election, node/follower, node/leader
+part node/election, node/follower, node/leader, node/recovery
 
 const heartbeat_interval = 20ms
 const longest_silence = 70ms  // After this, three heartbeats have been missed.
@@ -21,10 +22,10 @@ fn election_timeout(id: NodeId) -> Duration { 150ms + 30ms * id }
 pub type Policy = flush_in_trouble | always_flush
 
 type Role =
-  | recovering         // It crashed in fast mode, and may have forgotten what it confirmed.
-  | waiting            // It knows of no live leader.
-  | canvassing(Group)  // These members would vote for it.
-  | candidate(Group)   // These members have voted for it.
+  | recovering(Recovery)  // It crashed in fast mode, and may have forgotten what it confirmed.
+  | waiting               // It knows of no live leader.
+  | canvassing(Group)     // These members would vote for it.
+  | candidate(Group)      // These members have voted for it.
   | follower(Following)
   | leader(Leadership)
 
@@ -51,14 +52,20 @@ pub data Output { flush: Flush?, messages: List<Message>, acks: List<Ack> }
 
 // Starts a node from what's on its card.
 pub fn Node.boot(id: NodeId, card: Card, policy: Policy, now: Duration) -> Node {
+  var header = card.header, role = Role.waiting
+  if header.mark is some(mark) {
+    header.recoveries += 1
+    role = :recovering(Recovery { mark })
+  }
+
   Node {
     id,
-    header: card.header,
+    header,
     log: card.log,
     policy,
     saved_header: card.header,
     flushed: card.log.size,
-    role: if card.header.mark is none { :waiting } else { :recovering },
+    role,
     timeout_at: now + election_timeout(id),
     announce_at: now,
   }
@@ -66,7 +73,7 @@ pub fn Node.boot(id: NodeId, card: Card, policy: Policy, now: Duration) -> Node 
 
 pub fn Node.is_leader(self) -> Bool { @role is :leader(_) }
 
-pub fn Node.is_recovering(self) -> Bool { @role is :recovering }
+pub fn Node.is_recovering(self) -> Bool { @role is :recovering(_) }
 
 pub fn Node.mode(self) -> Mode {
   if @header.mark is none or @is_recovering() { :careful } else { :fast }
@@ -98,8 +105,10 @@ fn Node.receive(edit self, now: Duration, message: Message) -> Body? {
   // The sender of an old message will hear of the new term, since no node stays quiet for long.
   if message.term < @header.term { return none }
   if message.term > @header.term { @enter_term(now, message.term) }
-  if @is_recovering() { return none }
   match message.body {
+    :answer(answer) => @learn(now, message.from, answer)
+    _ if @is_recovering() => {}
+    :ask(question) => return @answer(now, message.from, question)
     :canvass(end) => if @would_support(end) { return :support }
     :support => @count_support(now, message.from)
     :request_vote(end) => if @cast_vote(now, message.from, end) { return :vote }
@@ -139,7 +148,7 @@ fn Node.take_role(edit self, now: Duration, take role: Role) {
 }
 
 fn Node.time_out(edit self, now: Duration) {
-  if @is_recovering() { return }
+  if @role is :recovering(recovery) { return @leave_marked_term(now, recovery.mark) }
   @header.mark = none
   @take_role(now, :canvassing(only(@id)))
 }
@@ -161,6 +170,7 @@ fn Node.announce(edit self, now: Duration) -> List<Message> {
   is_due = now >= @announce_at
   if is_due { @announce_at = now + heartbeat_interval }
   match @role {
+    :recovering(recovery) if is_due => @ask_peers(recovery)
     :canvassing(supporters) if is_due => @to_all_but(supporters, :canvass(end_of(@log)))
     :candidate(voters) if is_due => @to_all_but(voters, :request_vote(end_of(@log)))
     :follower(_) => @confirm()

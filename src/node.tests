@@ -217,3 +217,65 @@ test "a node that crashed in fast mode doesn't vote or stand, however often it r
     expect b.node.is_recovering()
   }
 }
+
+// Recovery
+
+const forgotten = [Entry { term: 1, write: 7 }]
+const question = Question { mark: FastMark { term: 1, leader: 0 }, recovery: 1 }
+
+fn answer(log: [Entry], recovery: Int = 1) -> Body { :answer(Answer { recovery, log }) }
+
+fn crashed_follower() -> Bench {
+  var b = fast_follower()
+  b.reboot()
+  expect b.step([]).bodies() == List.filled(4, Body.ask(question))
+  b
+}
+
+test "the old leader's answer is enough, and then the node can vote" {
+  var b = crashed_follower()
+  _ = b.hear(0, 1, answer(forgotten))
+  expect b.card.log == forgotten and b.card.header.mark is none
+  expect b.hear(2, 2, :request_vote(end_of(forgotten))).bodies() == [:vote]
+}
+
+test "a log that reaches a later term is enough" {
+  var b = crashed_follower()
+  _ = b.hear(2, 2, answer([entry(1, 7), entry(2, 8)]))
+  expect not b.node.is_recovering() and b.card.log.size == 2
+}
+
+test "otherwise it takes two witnesses, and the better log wins" {
+  var b = crashed_follower()
+  (first, second) = if each(true, false) { (1, 0) } else { (0, 1) }
+  for _ in 0..2 { _ = b.hear(2, 2, answer(forgotten[..first])) }
+  expect b.node.is_recovering()
+  _ = b.hear(3, 2, answer(forgotten[..second]))
+  expect not b.node.is_recovering() and b.card.log == forgotten
+}
+
+test "followers in the marked term aren't witnesses, so the node leaves that term, once" {
+  var b = crashed_follower()
+  for from in 2..=4 { _ = b.hear(from, 1, answer([])) }
+  for _ in 0..5 { _ = b.wait(1s) }
+  expect b.node.is_recovering() and b.card.header.term == 2
+}
+
+test "an answer to an earlier life doesn't count" {
+  var b = crashed_follower()
+  b.reboot()
+  _ = b.hear(0, 1, answer([]))
+  expect b.node.is_recovering()
+}
+
+test "a node that's recovering answers nobody, and confirms nothing" {
+  var b = crashed_follower()
+  expect b.hear(2, 2, each(Body.ask(question), append([], []))).bodies() == []
+}
+
+test "a question tells the leader that the follower's memory is gone" {
+  var a = fast_leader()
+  _ = a.step([:write(7)])
+  expect a.hear(1, 1, :ask(question)).bodies().has(answer(a.node.log))
+  expect a.node.mode() == :careful
+}

@@ -1,0 +1,28 @@
+import ../entries { Position }
+import ../messages { Message }
+
+// B has just been asked for its vote, which it has to flush.
+fn voting_machine() -> Machine {
+  var machine = Machine(1, :flush_in_trouble)
+  machine.restore_power(0s)
+  body = messages.Body.request_vote(Position { term: 0, size: 0 })
+  machine.deliver(:message(Message { from: 0, to: 1, term: 1, body }))
+  expect machine.run(0s) is none
+  machine
+}
+
+test "nothing leaves a machine until its flush has finished" {
+  var machine = voting_machine()
+  expect machine.run(9ms) is none and machine.card == Card {}
+  expect machine.run(10ms) is some(output) and output.messages.size == 1
+  expect machine.card.header.vote == 0 and machine.flushes == 1
+}
+
+test "a power cut loses the flush that's under way" {
+  var machine = voting_machine()
+  machine.cut_power()
+  expect machine.run(10ms) is none
+  machine.restore_power(20ms)
+  expect machine.run(20ms) is some(output) and output.messages.is_empty()
+  expect machine.card == Card {} and machine.flushes == 0
+}

@@ -1,0 +1,125 @@
+// Watches the whole cluster, and fails as soon as a rule is broken. It judges by what's really in
+// each memory and on each card, and shares none of the nodes' arithmetic.
+import ../entries { Entry, Term, WriteId }
+import ../members { NodeId, member_count }
+import ../node { Ack, Node, Output }
+import ../quorum { Basis }
+import ./machine { Machine }
+
+pub table Violation  | message: LogLine {
+  too_few_in_memory  | "a write was acknowledged from memory without four holders"
+  too_few_on_cards   | "a write was acknowledged from cards without being on three"
+  voted_too_soon     | "a node that crashed in fast mode voted before it had recovered"
+  leader_lacks_write | "a leader was elected without an acknowledged write"
+  two_leaders        | "a term had two leaders"
+  commits_differ     | "two nodes committed different entries"
+}
+
+// An acknowledged write, and where it belongs in the log.
+type Promise { write: WriteId, term: Term, index: Size, basis: Basis }
+
+fn Promise.is_in(self, log: [Entry]) -> Bool {
+  log.get(@index) == Entry { term: @term, write: @write }
+}
+
+pub type Referee {
+  promises: List<Promise> = [],
+  committed: List<Entry> = [],
+  leaders: Map<Term, NodeId> = Map(),
+  // How much of each node's log has been compared with `committed` since it last started.
+  compared: [Size; member_count] = [0; member_count],
+  holders: Map<WriteId, [Bool; member_count]> = Map(),  // Who has ever had each write in memory.
+  must_recover: [Bool; member_count] = [false; member_count],
+}
+
+pub fn Referee.new() -> Referee { Referee {} }
+
+pub fn Referee.note_power_cut(edit self, id: NodeId, machine: Machine) {
+  if machine.state == :fast { @must_recover[id] = true }
+  @compared[id] = 0
+}
+
+// Judges a node's output, as it leaves the machine.
+pub fn Referee.judge(edit self, machines: [Machine], node: Node, output: Output) fails Violation {
+  @note_log(node)
+  @check_votes(node, output)
+  @check_commits(node)
+  if node.is_leader() { @check_leader(node) }
+  for ack in output.acks { @check_ack(machines, node, ack) }
+}
+
+// Counts the acknowledged writes that are in no memory and on no card.
+pub fn Referee.count_lost(self, machines: [Machine]) -> Int {
+  @promises.count(promise => not machines.any(machine => has_copy(machine, promise)))
+}
+
+fn has_copy(machine: Machine, promise: Promise) -> Bool {
+  promise.is_in(machine.card.log) or (machine.node() is some(node) and promise.is_in(node.log))
+}
+
+// Works back from the end of the log, as far as the first entry that has been seen there before.
+fn Referee.note_log(edit self, node: Node) {
+  for entry in reverse node.log {
+    write = entry.write else continue
+    edit holders = @holders.get_or_insert(write, [false; member_count])
+    if replace(edit holders[node.id], true) { break }
+  }
+}
+
+// A node's own word that it has recovered isn't enough. It has to have every write from memory that
+// it once held.
+fn Referee.check_votes(edit self, node: Node, output: Output) {
+  if not @must_recover[node.id] { return }
+  if not output.messages.any(message => message.body is :vote | :request_vote(_)) { return }
+  if node.is_recovering() or @promises.any(promise => @has_forgotten(node, promise)) {
+    fail Violation.voted_too_soon
+  }
+
+  @must_recover[node.id] = false
+}
+
+fn Referee.has_forgotten(self, node: Node, promise: Promise) -> Bool {
+  promise.basis == :memory and @holders[promise.write][node.id] and not promise.is_in(node.log)
+}
+
+fn Referee.check_commits(edit self, node: Node) {
+  for index in @compared[node.id]..node.committed {
+    if index == @committed.size { @committed.push(node.log[index]) }
+    if @committed[index] != node.log[index] { fail Violation.commits_differ }
+  }
+
+  @compared[node.id] = node.committed
+}
+
+fn Referee.check_leader(edit self, node: Node) {
+  term = node.header.term
+  if @leaders.put(term, node.id) is some(known) {
+    if known != node.id { fail Violation.two_leaders }
+    return
+  }
+
+  // Late votes can elect a leader whose term is already over. It owes nothing to later terms.
+  if @promises.any(promise => promise.term < term and not promise.is_in(node.log)) {
+    fail Violation.leader_lacks_write
+  }
+}
+
+fn Referee.check_ack(edit self, machines: [Machine], leader: Node, ack: Ack) {
+  promise = Promise {
+    write: ack.write,
+    term: leader.header.term,
+    index: ack.index,
+    basis: ack.basis,
+  }
+
+  match ack.basis {
+    :cards => if machines.count(machine => promise.is_in(machine.card.log)) < 3 {
+      fail Violation.too_few_on_cards
+    }
+    :memory => if @holders[ack.write].count(has_held => has_held) < 4 {
+      fail Violation.too_few_in_memory
+    }
+  }
+
+  @promises.push(promise)
+}

@@ -1,0 +1,79 @@
+// The referee has to object when it's shown a broken rule.
+import ../card { Card, FastMark, Header }
+import ../entries { end_of }
+import ../messages { Append, Body, Message }
+
+fn blank_machines() -> List<Machine> { List.filled(5, Machine(0, :flush_in_trouble)) }
+
+const silence = Output { flush: none, messages: [], acks: [] }
+
+fn node_with(id: NodeId, writes: [WriteId]) -> Node {
+  log = writes.map(write => Entry { term: 1, write })
+  Node.boot(id, Card { header: Header { term: 1 }, log }, :flush_in_trouble, 0s)
+}
+
+fn hear(edit node: Node, from: NodeId, body: Body) {
+  _ = node.step(1s, [:message(Message { from, to: node.id, term: node.header.term, body })])
+}
+
+// Its term is 2.
+fn leader_with(id: NodeId, writes: [WriteId]) -> Node {
+  var node = node_with(id, writes)
+  _ = node.step(1s, [])
+  for body in [Body.support, Body.vote] {
+    for from in 3..=4 { hear(edit node, from, body) }
+  }
+
+  node
+}
+
+// Shows the referee this many nodes that hold write 7, and then its acknowledgment.
+fn acknowledge(holders: NodeId, basis: Basis) -> Referee {
+  var referee = Referee()
+  for id in 0..holders { referee.judge(blank_machines(), node_with(id, [7]), silence) }
+  acks: List<Ack> = [Ack { write: 7, index: 0, basis }]
+  referee.judge(blank_machines(), node_with(0, [7]), Output { ..silence, acks })
+  referee
+}
+
+test "an acknowledgment with too few copies" {
+  expect acknowledge(3, :memory) fails :too_few_in_memory
+  expect acknowledge(4, :cards) fails :too_few_on_cards
+}
+
+test "a write that nobody has any more" {
+  var referee = acknowledge(4, :memory)
+  expect referee.count_lost(blank_machines()) == 1
+  expect referee.judge(blank_machines(), leader_with(1, []), silence) fails :leader_lacks_write
+}
+
+test "a vote from a node that has forgotten a write" {
+  var referee = acknowledge(4, :memory)
+  referee.must_recover[1] = true
+  output = Output { ..silence, messages: [Message { from: 1, to: 2, term: 2, body: :vote }] }
+  expect referee.judge(blank_machines(), node_with(1, []), output) fails :voted_too_soon
+}
+
+test "two leaders in one term" {
+  var referee = Referee()
+  referee.judge(blank_machines(), leader_with(0, []), silence)
+  expect referee.judge(blank_machines(), leader_with(1, []), silence) fails :two_leaders
+}
+
+fn committed(id: NodeId, write: WriteId) -> Node {
+  var node = node_with(id, [write])
+  hear(edit node, 4, :append(Append {
+    after: end_of(node.log),
+    entries: [],
+    committed: 1,
+    mode: :careful,
+  }))
+
+  node
+}
+
+test "commits that differ" {
+  var referee = Referee()
+  referee.judge(blank_machines(), committed(0, 7), silence)
+  expect referee.judge(blank_machines(), committed(1, 8), silence) fails :commits_differ
+}

@@ -4,6 +4,8 @@ pub const member_count = 5
 
 pub type NodeId = Int where 0 <= it < member_count
 
+pub const everyone: List<NodeId> = [0, 1, 2, 3, 4]
+
 const names = ["A", "B", "C", "D", "E"]
 
 pub fn name_of(id: NodeId) -> Str { names[id] }

@@ -1,5 +1,5 @@
 // Five machines under a referee's eye. The caller is their clock and their network.
-import ../members { NodeId, member_count }
+import ../members { NodeId, everyone }
 import ../node { Input, Output, Policy }
 import ./machine { Machine }
 import ./referee { Referee, Violation }
@@ -8,8 +8,7 @@ pub type Cluster { pub readonly machines: List<Machine>, referee: Referee }
 
 // The machines start with their power on.
 pub fn Cluster.new(policy: Policy) -> Cluster {
-  var machines = List<Machine>()
-  for id in 0..member_count { machines.push(Machine(id, policy)) }
+  var machines = everyone.map(id => Machine(id, policy))
   for edit machine in machines { machine.restore_power(0s) }
   Cluster { machines, referee: Referee() }
 }
@@ -35,7 +34,7 @@ pub fn Cluster.run(edit self, id: NodeId, now: Duration) -> Output? fails Violat
 // Returns the leader with the latest term. One that's cut off may not know that it's been replaced.
 pub fn Cluster.leader(self) -> NodeId? {
   var leader: NodeId? = none, latest = 0
-  for id in 0..member_count {
+  for id in everyone {
     term = @machines[id].card.header.term
     if @machines[id].is_leading and term > latest { (leader, latest) = (id, term) }
   }

@@ -2,6 +2,7 @@
 // long as it likes, replays them, and cuts the power at any step. The referee judges all that
 // follows.
 import random
+import ../members { member_count }
 import ../messages { Message }
 import ../node { Ack }
 
@@ -14,8 +15,6 @@ type Adversary {
   writes: Int = 0,
   acks: List<Ack> = [],
 }
-
-const everyone: List<NodeId> = [0, 1, 2, 3, 4]
 
 fn Adversary.pick(edit self, count: Size) -> List<NodeId> { @rng.sample(everyone, count) }
 

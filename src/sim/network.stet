@@ -1,0 +1,38 @@
+// The simulated network. A message takes 1 to 3 ms, so one can overtake another, and may be lost.
+import random
+import ../members { NodeId }
+import ../messages { Message }
+
+pub type Percent = Int where 0 <= it <= 100
+
+type Packet { arrives_at: Duration, message: Message }
+
+pub type Network {
+  rng: random.Rng,
+  loss: Percent,
+  isolated: List<NodeId> = [],
+  packets: List<Packet> = [],
+}
+
+pub fn Network.new(seed: Int, loss: Percent) -> Network { Network { rng: random.new(seed), loss } }
+
+// These nodes can then reach only each other. With none, the network is whole.
+pub fn Network.isolate(edit self, nodes: [NodeId]) { @isolated = nodes }
+
+pub fn Network.send(edit self, now: Duration, take message: Message) {
+  if @rng.below(100) < @loss { return }
+  @packets.push(Packet { arrives_at: now + 1ms * @rng.between(1, 3), message })
+}
+
+pub fn Network.take_arrivals(edit self, now: Duration) -> List<Message> {
+  var arrivals = List<Message>()
+  for packet in take replace(edit @packets, []) {
+    if packet.arrives_at > now {
+      @packets.push(packet)
+    } else if @isolated.has(packet.message.from) == @isolated.has(packet.message.to) {
+      arrivals.push(packet.message)
+    }
+  }
+
+  arrivals
+}

@@ -1,0 +1,123 @@
+// Runs a plan on the simulated cluster, a millisecond at a time.
+import ./members { NodeId, everyone }
+import ./node { Policy }
+import ./plan { Action, Plan }
+import ./sim/client { Client, Rate, Score }
+import ./sim/cluster { Cluster }
+import ./sim/machine { State }
+import ./sim/network { Network, Percent }
+import ./sim/referee { Violation }
+
+pub data Conditions { seed: Int = 1, rate: Rate = 50, loss: Percent = 0 }
+
+pub type Change = state(from: State, to: State) | elected | stepped_down
+
+pub data Event { at: Duration, node: NodeId, change: Change }
+
+pub data Outcome {
+  score: Score,
+  events: List<Event>,
+  states: List<State>,  // By node, at the end.
+  flushes: List<Int>,   // By node.
+  lost_writes: Int,     // Acknowledged, but now in no memory and on no card.
+  stays_stopped: Bool,  // It wouldn't resume even with the power and the network back.
+}
+
+type World {
+  cluster: Cluster,
+  network: Network,
+  client: Client,
+  now: Duration = 0s,
+  events: List<Event> = [],
+}
+
+pub fn run(plan: Plan, conditions: Conditions, policy: Policy) -> Outcome fails Violation {
+  var world = World {
+    cluster: Cluster(policy),
+    network: Network(conditions.seed, conditions.loss),
+    client: Client(conditions.rate),
+  }
+
+  for step in plan.steps {
+    world.run_until(step.at)
+    world.apply(step.action)
+  }
+
+  world.run_until(plan.end)
+  Outcome {
+    score: world.client.score_at(plan.end),
+    events: world.events,
+    states: world.cluster.machines.map(machine => machine.state),
+    flushes: world.cluster.machines.map(machine => machine.flushes),
+    lost_writes: world.cluster.count_lost_writes(),
+    stays_stopped: not world.resumes_if_mended(),
+  }
+}
+
+// Far longer than recovery and an election take on a sound network.
+const time_to_resume = 5s
+
+// Looks past the end of the plan, to tell a cluster that's only waiting for power from one that has
+// stopped for good.
+fn World.resumes_if_mended(take self) -> Bool {
+  @network = Network(0, 0)
+  @apply(:restore(everyone))
+  @run_until(@now + time_to_resume)
+  @cluster.leader() is not none
+}
+
+fn World.apply(edit self, action: Action) {
+  match action {
+    :cut(nodes) => for id in nodes {
+      was = @cluster.machines[id].state
+      @cluster.cut_power(id)
+      @note_state(id, was)
+    }
+    :restore(nodes) => for id in nodes {
+      was = @cluster.machines[id].state
+      @cluster.restore_power(id, @now)
+      @note_state(id, was)
+    }
+    :isolate(nodes) => @network.isolate(nodes)
+    :reconnect => @network.isolate([])
+  }
+}
+
+fn World.run_until(edit self, end: Duration) {
+  while @now < end {
+    for message in take @network.take_arrivals(@now) {
+      @cluster.deliver(message.to, :message(message))
+    }
+
+    // The client can always find and reach the leader. If there's none, the write goes unanswered.
+    if @client.next_write(@now) is some(write) and @cluster.leader() is some(leader) {
+      @cluster.deliver(leader, :write(write))
+    }
+
+    for id in everyone { @run_machine(id) }
+    @now += 1ms
+  }
+}
+
+fn World.run_machine(edit self, id: NodeId) {
+  was = @cluster.machines[id].state
+  was_leading = @cluster.machines[id].is_leading
+  output = @cluster.run(id, @now) else return
+  for ack in output.acks { @client.note_ack(@now, ack) }
+  for message in take output.messages { @network.send(@now, message) }
+  @note_state(id, was)
+  if @cluster.machines[id].is_leading != was_leading {
+    @events.push(Event {
+      at: @now,
+      node: id,
+      change: if was_leading { :stepped_down } else { :elected },
+    })
+  }
+}
+
+fn World.note_state(edit self, id: NodeId, was: State) {
+  state = @cluster.machines[id].state
+  if state != was {
+    @events.push(Event { at: @now, node: id, change: :state(was, state) })
+  }
+}

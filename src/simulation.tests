@@ -1,0 +1,79 @@
+import random
+import ./members { name_of }
+
+fn outcome_of(text: Str, seed: Int = 1) -> Outcome {
+  run(plan.parse(text), Conditions { seed }, :flush_in_trouble)
+}
+
+fn Outcome.is_serving(self) -> Bool { @score.outages.all(outage => outage.to is not none) }
+
+fn names_in(mask: Int) -> Text {
+  everyone.filter(id => ((mask >> id) & 1) == 1).map(id => name_of(id)).join(" ")
+}
+
+test "a healthy cluster stops flushing once it's in fast mode" {
+  short = outcome_of("1s end")
+  long = outcome_of("20s end")
+  expect long.flushes == short.flushes and long.states == List.filled(5, State.fast)
+  expect long.score.from_memory == short.score.from_memory + 950
+  expect long.score.outages.size == 1  // The first election.
+}
+
+test "a cluster that always flushes acknowledges nothing from memory, and keeps up" (rate: Rate) {
+  outcome = run(plan.parse("1s end"), Conditions { rate }, :always_flush)
+  expect outcome.score.from_memory == 0 and outcome.score.outages.size == 1
+}
+
+test "when any one node goes, everyone else flushes within 100 ms" {
+  gone: NodeId = each(0..5)
+  outcome = outcome_of("1s cut {name_of(gone)}\n1100ms end", each(0..10))
+  expect outcome.states == everyone.map(id => if id == gone { State.off } else { State.careful })
+}
+
+test "four nodes go back to fast mode, and three stay careful" {
+  expect outcome_of("1s cut E\n3s end").states == [:fast, :fast, :fast, :fast, :off]
+  three = outcome_of("1s cut E\n2s cut D\n4s end")
+  expect three.states == [:careful, :careful, :careful, :off, :off] and three.is_serving()
+}
+
+test "cuts that come one at a time lose nothing, in any order and at any pace" (
+  order_seed: Int,
+  gaps: [u8; 5],
+) {
+  var order = copy everyone, rng = random.new(order_seed), at = 1s, text = ""
+  rng.shuffle(edit order)
+  for turn, id in order {
+    at += 100ms + 4ms * gaps[turn]
+    text.add("{at} cut {name_of(id)}\n")
+  }
+
+  outcome = outcome_of("{text}{at + 1s} restore all\n{at + 3s} end", order_seed)
+  expect outcome.lost_writes == 0 and outcome.is_serving()
+  expect outcome.states == List.filled(5, State.fast)
+}
+
+// A leads. Each set of nodes is tried.
+test "a simultaneous cut is survived unless it takes the leader and three or four others" {
+  mask = each(1..32)
+  names = names_in(mask)
+  outcome = outcome_of("1s cut {names}\n{each(1s, 1050ms, 2s)} restore all\n4s end")
+  must_stop = names.starts_with("A") and names.words().count() >= 4
+  expect outcome.stays_stopped == must_stop and outcome.is_serving() == not must_stop
+  expect (outcome.lost_writes > 0) == (mask == 31)
+}
+
+test "a cluster that only lacks power hasn't stopped for good" {
+  outcome = outcome_of("1s cut C D E\n2s end")
+  expect not outcome.is_serving() and not outcome.stays_stopped
+}
+
+test "a simultaneous cut in careful mode loses nothing" {
+  outcome = outcome_of("1s cut D E\n2s cut all\n3s restore all")
+  expect outcome.lost_writes == 0 and outcome.is_serving()
+}
+
+test "a leader that's cut off is replaced, and follows when it's back" {
+  outcome = outcome_of("1s isolate A\n2s reconnect\n4s end")
+  expect outcome.events.filter(event => event.change == :elected).map(event => event.node) == [0, 1]
+  expect outcome.states == List.filled(5, State.fast) and outcome.is_serving()
+}

@@ -10,7 +10,7 @@ import ./sim/referee { Violation }
 
 pub data Conditions { seed: Int = 1, rate: Rate = 50, loss: Percent = 0 }
 
-pub type Change = state(from: State, to: State) | elected | stepped_down
+pub type Change = state(from: State, to: State) | elected | stepped_down | isolated | reconnected
 
 pub data Event { at: Duration, node: NodeId, change: Change }
 
@@ -78,9 +78,18 @@ fn World.apply(edit self, action: Action) {
       @cluster.restore_power(id, @now)
       @note_state(id, was)
     }
-    :isolate(nodes) => @network.isolate(nodes)
-    :reconnect => @network.isolate([])
+    :isolate(nodes) => @split(nodes)
+    :reconnect => @split([])
   }
+}
+
+fn World.split(edit self, isolated: [NodeId]) {
+  for node in @network.isolated.filter(id => not isolated.has(id)) {
+    @events.push(Event { at: @now, node, change: :reconnected })
+  }
+
+  for node in isolated { @events.push(Event { at: @now, node, change: :isolated }) }
+  @network.isolate(isolated)
 }
 
 fn World.run_until(edit self, end: Duration) {

@@ -10,7 +10,7 @@ type Packet { arrives_at: Duration, message: Message }
 pub type Network {
   rng: random.Rng,
   loss: Percent,
-  isolated: List<NodeId> = [],
+  pub readonly isolated: List<NodeId> = [],
   packets: List<Packet> = [],
 }
 

@@ -1,0 +1,121 @@
+// Words the outcome of a run.
+import ./members { NodeId, everyone, name_of }
+import ./sim/client { Outage, Score }
+import ./sim/machine { State }
+import ./simulation { Change, Event, Outcome }
+
+// `baseline` is the outcome of the same plan on a cluster that always flushes.
+pub fn render(outcome: Outcome, baseline: Outcome) -> Text {
+  sections: List<Text> = [timeline(outcome.events), summary(outcome, baseline), verdict(outcome)]
+  sections.filter(section => not section.is_empty()).join("\n")
+}
+
+fn seconds(time: Duration) -> Text { "{time.ms() / 1000}.{(time.ms() % 1000).zero_pad(3)}s" }
+
+// The same change on several nodes shares a line, if it's within this long of the first.
+const moment = 30ms
+
+type Line { at: Duration, nodes: List<NodeId>, change: Change }
+
+fn timeline(events: [Event]) -> Text {
+  var lines = List<Line>()
+  for event in events {
+    if edit lines.last() is some(line)
+        and line.change == event.change
+        and event.at - line.at <= moment
+        and not line.nodes.has(event.node) {
+      line.nodes.push(event.node)
+    } else {
+      lines.push(Line { at: event.at, nodes: [event.node], change: event.change })
+    }
+  }
+
+  var text = ""
+  for line in lines {
+    names = everyone.map(id => if line.nodes.has(id) { name_of(id) } else { "." }).join(" ")
+    text.add("{seconds(line.at).pad_start(9)}  {names}  {describe(line.change)}\n")
+  }
+
+  text
+}
+
+fn describe(change: Change) -> Str {
+  match change {
+    :state(from, to) => describe_state(from, to)
+    :elected => "elected leader"
+    :stepped_down => "stepped down"
+    :isolated => "cut off from the others"
+    :reconnected => "reconnected"
+  }
+}
+
+table describe_state(from: State, to: State) -> Str {
+  :fast       | :off        => "power cut in fast mode"
+  _           | :off        => "power cut"
+  _           | :recovering => "power on, can't vote until recovered"
+  :off        | _           => "power on, nothing forgotten"
+  :recovering | :careful    => "recovered"
+  :recovering | :fast       => "recovered, fast mode"
+  _           | :careful    => "flushed, careful mode"
+  _           | :fast       => "fast mode"
+}
+
+fn summary(outcome: Outcome, baseline: Outcome) -> Text {
+  score = outcome.score
+  flushes = outcome.flushes.sum()
+  comparable = comparable_flushes(outcome, baseline)
+  to_fast = outcome.events.count(event => event.change is :state(_, :fast))
+  to_careful = outcome.events.count(event => event.change == :state(:fast, :careful))
+  periods = score.outages.map(outage => period(outage))
+  [
+    row("Writes", ["{score.acknowledged()} of {score.offered} acknowledged"]),
+    row("", ["{score.from_memory} from memory, {score.from_cards} from cards"]),
+    row("Mean wait", ["{mean_wait(score)} (always flushing: {mean_wait(baseline.score)})"]),
+    row("Flushes", ["{flushes} (always flushing, for as many writes: {comparable})"]),
+    row("Flushes saved", [savings(flushes, comparable)]),
+    row("Mode changes", ["{to_fast} to fast and {to_careful} to careful, over all nodes"]),
+    row("Unavailable", if periods.is_empty() { ["never"] } else { periods }),
+  ].join("")
+}
+
+const label_width = 15
+
+fn row(label: Str, values: List<Text>) -> Text {
+  "{label.pad_end(label_width)}{values.join("\n" + " ".repeat(label_width))}\n"
+}
+
+fn mean_wait(score: Score) -> Text {
+  if score.acknowledged() == 0 { return "none" }
+  "{(1000.0 * (score.total_wait / score.acknowledged()).float_seconds()).to_fixed(1)} ms"
+}
+
+// A cluster that has stopped flushes nothing, and that's no saving. So if the baseline acknowledged
+// more writes, only that share of its flushes is counted.
+fn comparable_flushes(outcome: Outcome, baseline: Outcome) -> Int {
+  ours = outcome.score.acknowledged()
+  theirs = baseline.score.acknowledged()
+  if ours >= theirs { baseline.flushes.sum() } else { baseline.flushes.sum() * ours / theirs }
+}
+
+fn savings(flushes: Int, comparable: Int) -> Text {
+  saved = comparable - flushes
+  if saved < 0 { return "none: it took {-saved} more" }
+  if saved == 0 { return "none" }
+  "{saved} ({100 * saved / comparable}%)"
+}
+
+fn period(outage: Outage) -> Text {
+  to = outage.to else return "{seconds(outage.from)} to the end"
+  "{seconds(outage.from)} to {seconds(to)} ({(to - outage.from).ms()} ms)"
+}
+
+fn verdict(outcome: Outcome) -> Text {
+  if not outcome.stays_stopped { return "No acknowledged write was lost.\n" }
+  truth = if outcome.lost_writes == 0 {
+    "In fact a copy of each is left, but the nodes can't know that."
+  } else {
+    "In fact no copy is left of {outcome.lost_writes.with_noun("write")}."
+  }
+
+  "The cluster stays stopped, because acknowledged writes may be gone.\n{truth}\n"
+}

@@ -1,0 +1,32 @@
+fn outcome_with(acknowledged: Int, flushes: Int) -> Outcome {
+  Outcome {
+    score: Score { offered: 100, from_cards: acknowledged, total_wait: 25ms * acknowledged },
+    events: [],
+    states: List.filled(5, State.careful),
+    flushes: [flushes, 0, 0, 0, 0],
+    lost_writes: 0,
+    stays_stopped: false,
+  }
+}
+
+test "a change that several nodes make at once shares a line" {
+  change = Change.state(:fast, :careful)
+  events =
+    [(1s, 3), (1030ms, 0), (1031ms, 1), (1032ms, 1)].map(((at, node)) => Event { at, node, change })
+  expect timeline(events).lines() == [
+    "   1.000s  A . . D .  flushed, careful mode",
+    "   1.031s  . B . . .  flushed, careful mode",
+    "   1.032s  . B . . .  flushed, careful mode",
+  ]
+}
+
+test "time spent stopped saves nothing" {
+  expect summary(outcome_with(100, 50), outcome_with(100, 500)).contains("saved  450 (90%)\n")
+  expect summary(outcome_with(20, 50), outcome_with(100, 500)).contains("saved  50 (50%)\n")
+  expect summary(outcome_with(0, 5), outcome_with(100, 500))
+    .contains("saved  none: it took 5 more\n")
+  expect summary(outcome_with(0, 0), outcome_with(0, 0)).contains("saved  none\n")
+}
+
+expect period(Outage { from: 2s, to: 3050ms }) == "2.000s to 3.050s (1050 ms)"
+expect period(Outage { from: 2s, to: none }) == "2.000s to the end"

@@ -20,7 +20,7 @@ pub data Plan { steps: List<Step>, end: Duration }
 // A plan with no `end` runs this long after its last step.
 const default_tail = 3s
 
-pub table Mistake | message: Str {
+pub table Mistake | message: LogLine {
   bad_time        | "expected a time from the start, such as 2s or 1500ms"
   out_of_order    | "this time is earlier than the one before it"
   bad_action      | "expected cut, restore, isolate, reconnect or end after the time"

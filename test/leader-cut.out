@@ -1,0 +1,20 @@
+   0.188s  A . . . .  elected leader
+   0.710s  A B C D E  fast mode
+   1.000s  A . . . .  power cut in fast mode
+   1.062s  . B C D E  flushed, careful mode
+   1.198s  . B . . .  elected leader
+   1.722s  . B C D E  fast mode
+   2.000s  A . . . .  power on, can't vote until recovered
+   2.034s  A . . . .  recovered
+   2.045s  A . . . .  fast mode
+
+Writes         130 of 150 acknowledged
+               78 from memory, 52 from cards
+Mean wait      15.1 ms (always flushing: 31.0 ms)
+Flushes        264 (always flushing, for as many writes: 620)
+Flushes saved  356 (57%)
+Mode changes   10 to fast and 4 to careful, over all nodes
+Unavailable    0.000s to 0.231s (231 ms)
+               1.000s to 1.231s (231 ms)
+
+No acknowledged write was lost.

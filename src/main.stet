@@ -1,6 +1,7 @@
 // flushsim: drives the simulated cluster, and prints what happened.
 import cli
 import io
+import ./demos { Demo }
 import ./plan { Plan }
 import ./report
 import ./sim/client { Rate }
@@ -16,8 +17,8 @@ data Options {
 }
 
 type Command =
-  // follow a plan, with lines such as "2s cut A B" and "3s restore all"
-  | run(plan: cli.FileOrDash)
+  | demo(name: Demo)           // calm, staggered, simultaneous, blackout or split
+  | run(plan: cli.FileOrDash)  // follow a plan, with lines such as "2s cut A B"
 
 Options is cli.Cli { command as "COMMAND" }
 
@@ -29,6 +30,7 @@ fn read_plan(path: Path?) -> Plan {
 fn choose_plan(options: Options) -> Plan {
   match options.command {
     :run(file) => read_plan(file.path())
+    :demo(demo) => demo.plan()
   }
 }
 

@@ -32,6 +32,13 @@ test "a run of no length, and a network that loses everything" with scenarios {
   })
 }
 
+test "a demo is chosen by name" with scenarios {
+  with_tool(() => {
+    expect run_command("demo blackout").stdout.contains("The cluster stays stopped")
+    expect run_command("demo flood").exit_code == 2
+  })
+}
+
 test "bad input is refused" with scenarios {
   with_tool(() => {
     expect run_command("run x") == refusal("\"x\": no such file or folder")

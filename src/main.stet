@@ -7,6 +7,7 @@ import ./report
 import ./sim/client { Rate }
 import ./sim/network { Percent }
 import ./simulation { Conditions }
+import ./storm { AtOnce, storm_plan }
 
 // Simulates five nodes that commit from memory, and flush when trouble starts.
 data Options {
@@ -19,8 +20,17 @@ data Options {
 type Command =
   | demo(name: Demo)           // calm, staggered, simultaneous, blackout or split
   | run(plan: cli.FileOrDash)  // follow a plan, with lines such as "2s cut A B"
+  | storm(Storm)               // random power cuts and network splits
+
+type Length = Duration where it >= 0s, "can't be negative"
+
+data Storm {
+  length: Length = 60s,  // how long it lasts, in simulated time
+  at_once: AtOnce = 3,   // the most machines that lose power at the same instant
+}
 
 Options is cli.Cli { command as "COMMAND" }
+Storm is cli.Cli { length as "--for TIME" }
 
 fn read_plan(path: Path?) -> Plan {
   var reader = io.reader_or_stdin(path)
@@ -31,6 +41,7 @@ fn choose_plan(options: Options) -> Plan {
   match options.command {
     :run(file) => read_plan(file.path())
     :demo(demo) => demo.plan()
+    :storm(storm) => storm_plan(options.seed, storm.length, storm.at_once)
   }
 }
 

@@ -39,6 +39,18 @@ test "a demo is chosen by name" with scenarios {
   })
 }
 
+test "a storm is repeated by its seed" with scenarios {
+  with_tool(() => {
+    first = run_command("storm --for 10s --seed 7")
+    expect first.exit_code == 0 and first.stdout.contains("of 500 acknowledged")
+    expect run_command("storm --for 10s --seed 7") == first
+    expect run_command("storm --for 10s --seed 8") != first
+    for option in ["--for=-1s", "--at-once 0", "--at-once 6"] {
+      expect run_command("storm {option}").exit_code == 2
+    }
+  })
+}
+
 test "bad input is refused" with scenarios {
   with_tool(() => {
     expect run_command("run x") == refusal("\"x\": no such file or folder")

@@ -1,0 +1,27 @@
+import ./sim/network { Percent }
+import ./simulation { Conditions }
+
+test "a storm's steps are in order, and keep to its limits" (
+  seed: Int,
+  seconds: u8,
+  at_once: AtOnce,
+) {
+  storm = storm_plan(seed, 1s * seconds, at_once)
+  expect (storm.steps.map(step => step.at) + [1s * seconds]).is_sorted()
+  expect not storm.steps.any(step => step.action is :cut(nodes) and nodes.size > at_once)
+}
+
+test "a cluster outlives any storm that takes at most three at once" (seed: Int) {
+  outcome = simulation.run(storm_plan(seed, 20s, 3), Conditions { seed }, :flush_in_trouble)
+  expect not outcome.stays_stopped and outcome.lost_writes == 0
+}
+
+test "whatever the storm and the network, a cluster that has lost a write stays stopped" (
+  seed: Int,
+  at_once: AtOnce,
+  loss: Percent,
+) {
+  outcome =
+    simulation.run(storm_plan(seed, 20s, at_once), Conditions { seed, loss }, :flush_in_trouble)
+  expect outcome.lost_writes == 0 or outcome.stays_stopped
+}

@@ -1,4 +1,5 @@
 // Words the outcome of a run.
+import ./chart
 import ./members { NodeId, everyone, name_of }
 import ./sim/client { Outage, Score }
 import ./sim/machine { State }
@@ -6,7 +7,12 @@ import ./simulation { Change, Event, Outcome }
 
 // `baseline` is the outcome of the same plan on a cluster that always flushes.
 pub fn render(outcome: Outcome, baseline: Outcome) -> Text {
-  sections: List<Text> = [timeline(outcome.events), summary(outcome, baseline), verdict(outcome)]
+  sections: List<Text> = [
+    timeline(outcome.events),
+    chart.draw(outcome),
+    summary(outcome, baseline),
+    verdict(outcome),
+  ]
   sections.filter(section => not section.is_empty()).join("\n")
 }
 
@@ -74,7 +80,10 @@ fn summary(outcome: Outcome, baseline: Outcome) -> Text {
     row("Flushes", ["{flushes} (always flushing, for as many writes: {comparable})"]),
     row("Flushes saved", [savings(flushes, comparable)]),
     row("Mode changes", ["{to_fast} to fast and {to_careful} to careful, over all nodes"]),
-    row("Unavailable", if periods.is_empty() { ["never"] } else { periods }),
+    row(
+      "Unavailable",
+      ["{downtime(outcome)} in all (always flushing: {downtime(baseline)})"] + periods,
+    ),
   ].join("")
 }
 
@@ -102,6 +111,12 @@ fn savings(flushes: Int, comparable: Int) -> Text {
   if saved < 0 { return "none: it took {-saved} more" }
   if saved == 0 { return "none" }
   "{saved} ({100 * saved / comparable}%)"
+}
+
+fn downtime(outcome: Outcome) -> Text {
+  var total = 0s
+  for outage in outcome.score.outages { total += (outage.to else outcome.end) - outage.from }
+  seconds(total)
 }
 
 fn period(outage: Outage) -> Text {

@@ -1,5 +1,6 @@
 fn outcome_with(acknowledged: Int, flushes: Int) -> Outcome {
   Outcome {
+    end: 2s,
     score: Score { offered: 100, from_cards: acknowledged, total_wait: 25ms * acknowledged },
     events: [],
     states: List.filled(5, State.careful),
@@ -30,3 +31,9 @@ test "time spent stopped saves nothing" {
 
 expect period(Outage { from: 2s, to: 3050ms }) == "2.000s to 3.050s (1050 ms)"
 expect period(Outage { from: 2s, to: none }) == "2.000s to the end"
+
+test "a period that hasn't ended counts up to the end of the run" {
+  var outcome = outcome_with(0, 0)
+  outcome.score.outages = [Outage { from: 0s, to: 250ms }, Outage { from: 1s, to: none }]
+  expect downtime(outcome) == "1.250s"
+}

@@ -15,6 +15,7 @@ pub type Change = state(from: State, to: State) | elected | stepped_down | isola
 pub data Event { at: Duration, node: NodeId, change: Change }
 
 pub data Outcome {
+  end: Duration,
   score: Score,
   events: List<Event>,
   states: List<State>,  // By node, at the end.
@@ -45,6 +46,7 @@ pub fn run(plan: Plan, conditions: Conditions, policy: Policy) -> Outcome fails 
 
   world.run_until(plan.end)
   Outcome {
+    end: plan.end,
     score: world.client.score_at(plan.end),
     events: world.events,
     states: world.cluster.machines.map(machine => machine.state),

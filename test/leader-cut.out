@@ -8,13 +8,23 @@
    2.034s  A . . . .  recovered
    2.045s  A . . . .  fast mode
 
+   0s                                                        3s  flushes
+A |##############------                    ?-------------------|      32
+B |##############-------#############--------------------------|      58
+C |##############-------##############-------------------------|      58
+D |##############-------##############-------------------------|      58
+E |##############-------##############-------------------------|      58
+  |!!!!!               !!!!!                                   |
+   - fast   # careful   ? recovering   (blank) off   ! unavailable
+
 Writes         130 of 150 acknowledged
                78 from memory, 52 from cards
 Mean wait      15.1 ms (always flushing: 31.0 ms)
 Flushes        264 (always flushing, for as many writes: 620)
 Flushes saved  356 (57%)
 Mode changes   10 to fast and 4 to careful, over all nodes
-Unavailable    0.000s to 0.231s (231 ms)
+Unavailable    0.462s in all (always flushing: 0.482s)
+               0.000s to 0.231s (231 ms)
                1.000s to 1.231s (231 ms)
 
 No acknowledged write was lost.

@@ -11,6 +11,10 @@ const patience = 50ms
 // `to` is none if it hadn't ended when the run did.
 pub data Outage { from: Duration, to: Duration? }
 
+pub fn Outage.covers(self, time: Duration) -> Bool {
+  @from <= time and (@to is not some(to) or time < to)
+}
+
 pub data Score {
   offered: Int = 0,
   from_memory: Int = 0,

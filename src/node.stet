@@ -128,9 +128,7 @@ fn Node.receive(edit self, now: Duration, message: Message) -> Body? {
 fn Node.enter_term(edit self, now: Duration, term: Term) {
   @header.term = term
   @header.vote = none
-  if @is_recovering() { return }
-  @header.mark = none
-  @take_role(now, :waiting)
+  if not @is_recovering() { @take_role(now, :waiting) }
 }
 
 // Changing the mode changes the header, so the step ends with a flush.
@@ -141,7 +139,9 @@ fn Node.set_mode(edit self, mode: Mode, leader: NodeId) {
   }
 }
 
+// Every role starts in careful mode.
 fn Node.take_role(edit self, now: Duration, take role: Role) {
+  @header.mark = none
   @role = role
   @timeout_at = now + election_timeout(@id)
   @announce_at = now
@@ -149,7 +149,6 @@ fn Node.take_role(edit self, now: Duration, take role: Role) {
 
 fn Node.time_out(edit self, now: Duration) {
   if @role is :recovering(recovery) { return @leave_marked_term(now, recovery.mark) }
-  @header.mark = none
   @take_role(now, :canvassing(only(@id)))
 }
 

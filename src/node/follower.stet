@@ -17,8 +17,8 @@ fn Node.follow(edit self, now: Duration, leader: NodeId, append: Append) -> Body
     matched = max(matched else 0, append.after.size + append.entries.size)
   }
 
-  @set_mode(append.mode, leader)
   @take_role(now, :follower(Following { leader, heard_at: now, matched }))
+  @set_mode(append.mode, leader)
   if fits { return none }
 
   // Either the log is too short, or it differs somewhere after what's known to be committed.

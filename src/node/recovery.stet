@@ -36,10 +36,7 @@ fn Node.learn(edit self, now: Duration, peer: NodeId, answer: Answer) {
       or size_of(recovery.witnesses) >= witness_quorum
 
     if end_of(@log).is_behind(end_of(answer.log)) { @merge(0, answer.log) }
-    if has_recovered {
-      @header.mark = none
-      @take_role(now, :waiting)
-    }
+    if has_recovered { @take_role(now, :waiting) }
   }
 }
 

@@ -21,9 +21,15 @@ pub data Card { header: Header = Header {}, log: List<Entry> = [] }
 // log, and puts `entries` after them.
 pub data Flush { header: Header, keep: Size, entries: List<Entry> }
 
+pub spec fn is_flushed(before: Card, flush: Flush, after: Card) -> Bool {
+  flush.keep <= before.log.size
+    and after.header == flush.header
+    and after.log == before.log[..flush.keep] + flush.entries
+}
+
 pub fn Card.apply(edit self, flush: Flush) {
   require flush.keep <= @log.size
-  claim @header == flush.header and @log == (old @log)[..flush.keep] + flush.entries
+  claim is_flushed(old self, flush, self)
 
   @header = flush.header
   @log.truncate(flush.keep)

@@ -1,6 +1,6 @@
 // The rules that each node follows. A node has no clock, card or network of its own: `step` is told
 // the time and what has arrived, and returns what to flush and what to send.
-import ./card { Card, FastMark, Flush, Header }
+import ./card { Card, FastMark, Flush, Header, is_flushed }
 import ./entries { Entry, Position, Term, WriteId, end_of, reaches, shared_size }
 import ./members { NodeId, member_count }
 import ./messages { Answer, Append, Body, Message, Question }
@@ -9,7 +9,7 @@ import ./quorum {
   witness_quorum,
 }
 
-part node/election, node/follower, node/leader, node/recovery
+part node/election, node/follower, node/leader, node/recovery, node/spec
 
 const heartbeat_interval = 20ms
 const longest_silence = 70ms  // After this, three heartbeats have been missed.
@@ -40,7 +40,13 @@ pub type Node {
   role: Role,
   timeout_at: Duration,
   announce_at: Duration,
+  card: ProofOnly<Card>,  // What the card holds, once every flush so far has finished.
 }
+  claim @card.header == @saved_header
+  claim @flushed <= @log.size and @log[..@flushed].is_prefix_of(@card.log)
+  // The mark stays until recovery is over, so another power cut doesn't make the node forget it.
+  claim if @role is :recovering(recovery) { @header.mark == recovery.mark }
+  claim @header.mark is none or @role is :recovering(_) | :follower(_) | :leader(_)
 
 pub type Input = message(Message) | write(WriteId)
 
@@ -52,6 +58,9 @@ pub data Output { flush: Flush?, messages: List<Message>, acks: List<Ack> }
 
 // Starts a node from what's on its card.
 pub fn Node.boot(id: NodeId, card: Card, policy: Policy, now: Duration) -> Node {
+  claim result.is_recovering() == (card.header.mark is not none)
+  claim result.card == card
+
   var header = card.header, role = Role.waiting
   if header.mark is some(mark) {
     header.recoveries += 1
@@ -68,6 +77,7 @@ pub fn Node.boot(id: NodeId, card: Card, policy: Policy, now: Duration) -> Node 
     role,
     timeout_at: now + election_timeout(id),
     announce_at: now,
+    card: proof_only(card),
   }
 }
 
@@ -81,8 +91,41 @@ pub fn Node.mode(self) -> Mode {
 
 // Handles all that has arrived since the last step, with at most one flush.
 pub fn Node.step(edit self, now: Duration, inputs: [Input]) -> Output {
+  // The flush is all that changes the card.
+  claim match result.flush {
+    some(flush) => is_flushed(old @card, flush, @card)
+    none => @card == old @card
+  }
+
+  // The term and the vote are on the card before anything is sent. So is the whole log, unless the
+  // card is marked to say otherwise.
+  claim @card.header == @header
+  claim @card.header.mark is not none or @log.is_prefix_of(@card.log)
+
+  // It says that entries are flushed only if they are, and acknowledges only what's backed by
+  // copies.
+  claim every message in result.messages { is_honest(message.body, @flushed) }
+  claim every ack in result.acks { is_backed(ack, @confirmations(), @log) }
+
+  // It's in fast mode only while it hears from its leader, or as leader from three followers.
+  claim if @mode() == :fast { is_in_touch(@contact(), now) }
+
+  // A node that hasn't recovered only asks questions, and only an answer can end that.
+  claim if @is_recovering() {
+    result.acks.is_empty() and every message in result.messages { message.body is :ask(_) }
+  }
+
+  claim if old @is_recovering() and not inputs.any(input => is_answer(input)) { @is_recovering() }
+
   var messages = List<Message>()
-  for input in inputs {
+  for at, input in inputs {
+    invariant @card == old @card
+    invariant every message in messages { message.body is not :accepted(_) }
+    invariant if @is_recovering() { messages.is_empty() }
+    invariant if old @is_recovering() and not inputs[..at].any(each => is_answer(each)) {
+      @is_recovering()
+    }
+
     match input {
       :write(write) => @propose(write)
       :message(message) => if @receive(now, message) is some(reply) {
@@ -102,6 +145,16 @@ pub fn Node.step(edit self, now: Duration, inputs: [Input]) -> Output {
 
 // Returns the reply, if there is one.
 fn Node.receive(edit self, now: Duration, message: Message) -> Body? {
+  // Until it has recovered, it casts no vote and gives no reply.
+  claim if old @is_recovering() {
+    result is none and (@header.vote is none or @header.vote == old @header.vote)
+  }
+
+  claim if old @is_recovering() and message.body is not :answer(_) { @is_recovering() }
+  claim if @is_recovering() { old @is_recovering() }
+  claim result is not some(:accepted(_))
+  claim @card == old @card
+
   // The sender of an old message will hear of the new term, since no node stays quiet for long.
   if message.term < @header.term { return none }
   if message.term > @header.term { @enter_term(now, message.term) }
@@ -133,6 +186,8 @@ fn Node.enter_term(edit self, now: Duration, term: Term) {
 
 // Changing the mode changes the header, so the step ends with a flush.
 fn Node.set_mode(edit self, mode: Mode, leader: NodeId) {
+  require @role is :follower(_) | :leader(_)
+
   @header.mark = match mode {
     :fast => FastMark { term: @header.term, leader }
     :careful => none
@@ -141,6 +196,8 @@ fn Node.set_mode(edit self, mode: Mode, leader: NodeId) {
 
 // Every role starts in careful mode.
 fn Node.take_role(edit self, now: Duration, take role: Role) {
+  require role is not :recovering(_)
+
   @header.mark = none
   @role = role
   @timeout_at = now + election_timeout(@id)
@@ -161,11 +218,19 @@ fn Node.flush_if_needed(edit self) -> Flush? {
   flush = Flush { header: @header, keep: @flushed, entries: @log[@flushed..] }
   @saved_header = @header
   @flushed = @log.size
+  @card = proof_only(Card { header: @header, log: @log })
   flush
 }
 
 // Returns what the node says unasked. It says it again at each heartbeat, in case it was lost.
 fn Node.announce(edit self, now: Duration) -> List<Message> {
+  claim @is_recovering() == old @is_recovering() and @contact() == old @contact()
+  claim @confirmations() == old @confirmations()
+  claim every message in result { is_honest(message.body, @flushed) }
+  claim if @is_recovering() {
+    every message in result { message.body is :ask(_) }
+  }
+
   is_due = now >= @announce_at
   if is_due { @announce_at = now + heartbeat_interval }
   match @role {
@@ -183,6 +248,8 @@ fn Node.message_to(self, to: NodeId, take body: Body) -> Message {
 }
 
 fn Node.to_all_but(self, skipped: Group, body: Body) -> List<Message> {
+  claim every message in result { identical(message.body, body) }
+
   var messages = List<Message>()
   for to in 0..member_count {
     if not skipped[to] { messages.push(@message_to(to, body)) }

@@ -29,10 +29,13 @@ fn Node.follow(edit self, now: Duration, leader: NodeId, append: Append) -> Body
 // so a late copy of an old append removes nothing.
 fn Node.merge(edit self, start: Size, entries: [Entry]) {
   shared = shared_size(@log[start..], entries)
-  if shared == entries.size { return }
-  @flushed = min(@flushed, start + shared)
-  @log.truncate(start + shared)
-  @log.extend(entries[shared..])
+  if shared < entries.size { @replace_tail(start + shared, entries[shared..]) }
+}
+
+fn Node.replace_tail(edit self, keep: Size, entries: [Entry]) {
+  @flushed = min(@flushed, keep)
+  @log.truncate(keep)
+  @log.extend(entries)
 }
 
 fn Node.watch_leader(edit self, now: Duration) {

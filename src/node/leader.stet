@@ -64,6 +64,9 @@ fn Node.watch_followers(edit self, now: Duration) {
 // test here: an append runs to the end of the log, so each confirmation covers the term's first
 // entry.
 fn Node.commit(edit self) -> List<Ack> {
+  claim @is_recovering() == old @is_recovering() and @contact() == old @contact()
+  claim every ack in result { is_backed(ack, @confirmations(), @log) }
+
   var acks = List<Ack>()
   mode = @mode()
   if edit @role is :leader(leadership) {
@@ -84,6 +87,10 @@ fn Node.commit(edit self) -> List<Ack> {
 
 // New entries go out at once. A heartbeat is an append that may have none.
 fn Node.send_appends(edit self, is_heartbeat: Bool) -> List<Message> {
+  claim @is_recovering() == old @is_recovering() and @contact() == old @contact()
+  claim @confirmations() == old @confirmations()
+  claim every message in result { message.body is :append(_) }
+
   var messages = List<Message>()
   mode = @mode()
   if edit @role is :leader(leadership) {

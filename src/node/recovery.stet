@@ -26,7 +26,35 @@ fn Node.answer(edit self, now: Duration, asker: NodeId, question: Question) -> B
   :answer(Answer { recovery: question.recovery, log: @log })
 }
 
+spec fn is_enough(recovery: Recovery, peer: NodeId, term: Term, end: Position) -> Bool {
+  has_other_witness = any id in 0..member_count { id != peer and recovery.witnesses[id] }
+  peer == recovery.mark.leader
+    or (term > recovery.mark.term and (end.term > recovery.mark.term or has_other_witness))
+}
+
 fn Node.learn(edit self, now: Duration, peer: NodeId, answer: Answer) {
+  // Recovery ends exactly when an answer to this life's question meets one of the three conditions.
+  spec is_fresh = answer.recovery == (old @header).recoveries
+  claim if old @role is :recovering(before) {
+    @is_recovering() == not (is_fresh and is_enough(before, peer, @header.term, end_of(answer.log)))
+  }
+
+  // A peer becomes a witness only by such an answer, from a later term.
+  claim if old @role is :recovering(before) and @role is :recovering(after) {
+    every id in 0..member_count {
+      after.witnesses[id]
+        == (before.witnesses[id] or (id == peer and is_fresh and @header.term > before.mark.term))
+    }
+  }
+
+  // The log never goes back, and isn't left behind an answer that counted.
+  claim not end_of(@log).is_behind(end_of(old @log))
+  claim if old @role is :recovering(before)
+      and is_fresh
+      and (peer == before.mark.leader or @header.term > before.mark.term) {
+    not end_of(@log).is_behind(end_of(answer.log))
+  }
+
   if edit @role is :recovering(recovery) {
     mark = recovery.mark
     if answer.recovery != @header.recoveries or not can_vouch(mark, peer, @header.term) { return }
@@ -35,7 +63,11 @@ fn Node.learn(edit self, now: Duration, peer: NodeId, answer: Answer) {
       or end_of(answer.log).term > mark.term
       or size_of(recovery.witnesses) >= witness_quorum
 
-    if end_of(@log).is_behind(end_of(answer.log)) { @merge(0, answer.log) }
+    if end_of(@log).is_behind(end_of(answer.log)) {
+      shared = shared_size(@log, answer.log)
+      @replace_tail(shared, answer.log[shared..])
+    }
+
     if has_recovered { @take_role(now, :waiting) }
   }
 }

@@ -1,0 +1,43 @@
+// The words that the node's claims use. Their numbers are written out, and not taken from the
+// code's constants, so that a slip in a constant breaks a proof.
+part of node
+
+spec fn Node.confirmations(self) -> [Confirmed; member_count]? {
+  if @role is :leader(leadership) { leadership.confirmed } else { none }
+}
+
+// The acknowledged write is in the log, and enough members have confirmed that they have it.
+spec fn is_backed(ack: Ack, confirmations: [Confirmed; member_count]?, log: [Entry]) -> Bool {
+  copies = confirmations else return false
+  ack.index < log.size and log[ack.index].write == ack.write and match ack.basis {
+    :memory => copies.count(each => each.held > ack.index) >= 4
+    :cards => copies.count(each => each.flushed > ack.index) >= 3
+  }
+}
+
+spec type Contact = nobody | leader(Duration) | followers([Duration?; member_count])
+
+// When the node last heard from those that it depends on.
+spec fn Node.contact(self) -> Contact {
+  match @role {
+    :follower(following) => :leader(following.heard_at)
+    :leader(leadership) => :followers(leadership.heard_at)
+    else => :nobody
+  }
+}
+
+spec fn is_in_touch(contact: Contact, now: Duration) -> Bool {
+  match contact {
+    :nobody => false
+    :leader(time) => now - time <= 70ms
+    :followers(times) => times.count(each => each is some(time) and now - time <= 70ms) >= 3
+  }
+}
+
+spec fn is_honest(body: Body, flushed: Size) -> Bool {
+  if body is :accepted(confirmed) { confirmed.flushed <= flushed } else { true }
+}
+
+spec fn is_answer(input: Input) -> Bool {
+  input is :message(message) and message.body is :answer(_)
+}

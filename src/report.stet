@@ -84,6 +84,7 @@ fn summary(outcome: Outcome, baseline: Outcome) -> Text {
       "Unavailable",
       ["{downtime(outcome)} in all (always flushing: {downtime(baseline)})"] + periods,
     ),
+    row("At the end", [everyone.map(id => "{name_of(id)} {outcome.states[id].name}").join(", ")]),
   ].join("")
 }
 

@@ -26,5 +26,6 @@ Mode changes   10 to fast and 4 to careful, over all nodes
 Unavailable    0.462s in all (always flushing: 0.482s)
                0.000s to 0.231s (231 ms)
                1.000s to 1.231s (231 ms)
+At the end     A fast, B fast, C fast, D fast, E fast
 
 No acknowledged write was lost.

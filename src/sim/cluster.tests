@@ -2,9 +2,11 @@
 // long as it likes, replays them, and cuts the power at any step. The referee judges all that
 // follows.
 import random
+import ../entries { Entry, end_of }
 import ../members { member_count }
-import ../messages { Message }
+import ../messages { Answer, Append, Body, Message }
 import ../node { Ack }
+import ../quorum { Confirmed }
 
 type Adversary {
   rng: random.Rng,
@@ -153,4 +155,62 @@ test "the adversary reaches both kinds of commit, many terms, and clusters that 
   }
 
   expect from_memory > 1000 and from_cards > 1000 and terms > 3000 and 50 < stopped < 400
+}
+
+// Honest nodes break no rule, so the tests above would pass if the referee were never told what
+// happens. These forge a message to make a node break one, and the referee has to notice.
+
+// A leads in fast mode, and has acknowledged one write from memory.
+fn fast_cluster() -> Adversary {
+  var adversary = Adversary { rng: random.new(1) }
+  adversary.run(everyone, 100)
+  adversary.write()
+  adversary.run(everyone, 10)
+  expect adversary.cluster.leader() == 0 and adversary.acks.map(ack => ack.basis) == [:memory]
+  adversary
+}
+
+fn Adversary.restart(edit self, id: NodeId) {
+  @cluster.cut_power(id)
+  @cluster.restore_power(id, @clocks[id])
+}
+
+fn Adversary.forge(edit self, from: NodeId, to: NodeId, term: Int, body: Body) {
+  @cluster.deliver(to, :message(Message { from, to, term, body }))
+  @run([to], 2)
+}
+
+test "the referee notices a vote from a node whose recovery brought nothing back" {
+  var adversary = fast_cluster()
+  id: NodeId = each(1..5)
+  if each(false, true) { adversary.cluster.cut_power(id) }  // A second cut mustn't excuse it.
+  adversary.restart(id)
+  adversary.forge(0, id, 1, :answer(Answer { recovery: 1, log: [] }))
+  end = end_of(adversary.cluster.machines[id].card.log)
+  expect adversary.forge(0, id, 2, :request_vote(end)) fails :voted_too_soon
+}
+
+test "the referee notices a node that commits something else after a restart" {
+  var adversary = fast_cluster()
+  adversary.run([1], 10)  // B misses heartbeats, and flushes.
+  adversary.restart(1)
+  log = adversary.cluster.machines[1].card.log
+  other = Entry { term: 2, write: 99 }
+  append = Append { after: end_of(log[..1]), entries: [other], committed: 2, mode: :careful }
+  expect adversary.forge(2, 1, 2, :append(append)) fails :commits_differ
+}
+
+test "the referee notices an acknowledgment that rests on false confirmations" {
+  var adversary = fast_cluster()
+  adversary.write()
+  adversary.run([0], 1)
+  if each(true, false) {
+    held = Body.accepted(Confirmed { held: 3 })
+    for from in 1..=2 { adversary.forge(from, 0, 1, held) }
+    expect adversary.forge(3, 0, 1, held) fails :too_few_in_memory
+  } else {
+    flushed = Body.accepted(Confirmed { held: 3, flushed: 3 })
+    for from in 1..=2 { adversary.forge(from, 0, 1, flushed) }
+    expect adversary.forge(3, 0, 1, flushed) fails :too_few_on_cards
+  }
 }

@@ -41,6 +41,34 @@ test "an acknowledgment with too few copies" {
   expect acknowledge(4, :cards) fails :too_few_on_cards
 }
 
+// These have write 7 on their cards, and the rest are blank.
+fn machines_with_cards(count: NodeId) -> List<Machine> {
+  var machines = blank_machines()
+  append = Append {
+    after: end_of([]),
+    entries: [Entry { term: 1, write: 7 }],
+    committed: 0,
+    mode: :careful,
+  }
+
+  for edit machine in machines[..count] {
+    machine.restore_power(0s)
+    machine.deliver(:message(Message { from: 4, to: 0, term: 1, body: :append(append) }))
+    for now in [0ms, 10ms] { _ = machine.run(now) }
+    machine.cut_power()
+  }
+
+  machines
+}
+
+test "three cards are enough, and two aren't" {
+  var referee = Referee()
+  output = Output { ..silence, acks: [Ack { write: 7, index: 0, basis: :cards }] }
+  expect referee.judge(machines_with_cards(2), node_with(0, [7]), output) fails :too_few_on_cards
+  referee.judge(machines_with_cards(3), node_with(0, [7]), output)
+  expect referee.count_lost(machines_with_cards(1)) == 0
+}
+
 test "a write that nobody has any more" {
   var referee = acknowledge(4, :memory)
   expect referee.count_lost(blank_machines()) == 1
@@ -50,8 +78,21 @@ test "a write that nobody has any more" {
 test "a vote from a node that has forgotten a write" {
   var referee = acknowledge(4, :memory)
   referee.must_recover[1] = true
-  output = Output { ..silence, messages: [Message { from: 1, to: 2, term: 2, body: :vote }] }
+  body = each(Body.vote, Body.request_vote(end_of([])))
+  output = Output { ..silence, messages: [Message { from: 1, to: 2, term: 2, body }] }
   expect referee.judge(blank_machines(), node_with(1, []), output) fails :voted_too_soon
+}
+
+test "a vote from a node that's still recovering, though it has forgotten nothing" {
+  var referee = Referee()
+  referee.must_recover[1] = true
+  card = Card { header: Header { term: 1, mark: FastMark { term: 1, leader: 0 } } }
+  output = Output { ..silence, messages: [Message { from: 1, to: 2, term: 2, body: :vote }] }
+  expect referee.judge(
+    blank_machines(),
+    Node.boot(1, card, :flush_in_trouble, 0s),
+    output,
+  ) fails :voted_too_soon
 }
 
 test "two leaders in one term" {

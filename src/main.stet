@@ -46,6 +46,9 @@ fn choose_plan(options: Options) -> Plan {
 }
 
 fn simulate_and_report(chosen: Plan, conditions: Conditions) -> Text {
+  // The savings are only fair if the two runs differ in nothing but their policy.
+  claim before simulation.run(steps, given, _) { steps == chosen and given == conditions }
+
   report.render(
     simulation.run(chosen, conditions, :flush_in_trouble),
     simulation.run(chosen, conditions, :always_flush),

@@ -25,6 +25,21 @@ test "a plan from a file or from standard input" with scenarios {
   })
 }
 
+test "both clusters run at the seed, the rate and the loss that were asked for" (
+  conditions: Conditions,
+) with scenarios {
+  with_tool(() => {
+    chosen = plan.parse("1s cut A\n2s restore A\n3s end")
+    expected = report.render(
+      simulation.run(chosen, conditions, :flush_in_trouble),
+      simulation.run(chosen, conditions, :always_flush),
+    )
+
+    options = "--seed={conditions.seed} --rate {conditions.rate} --loss {conditions.loss}"
+    expect run_command("run plan {options}") == CommandResult { stdout: expected }
+  })
+}
+
 test "a run of no length, and a network that loses everything" with scenarios {
   with_tool(() => {
     expect run_command("run -", input: "0s end").stdout.contains("0 of 0 acknowledged")
@@ -45,6 +60,9 @@ test "a storm is repeated by its seed" with scenarios {
     expect first.exit_code == 0 and first.stdout.contains("of 500 acknowledged")
     expect run_command("storm --for 10s --seed 7") == first
     expect run_command("storm --for 10s --seed 8") != first
+    expected = simulate_and_report(storm_plan(7, 30s, 1), Conditions { seed: 7 })
+    expect run_command("storm --for 30s --seed 7 --at-once 1").stdout == expected
+    expect run_command("storm --for 30s --seed 7").stdout != expected
     for option in ["--for=-1s", "--at-once 0", "--at-once 6"] {
       expect run_command("storm {option}").exit_code == 2
     }

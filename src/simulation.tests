@@ -52,6 +52,22 @@ test "cuts that come one at a time lose nothing, in any order and at any pace" (
   expect outcome.states == List.filled(5, State.fast)
 }
 
+// The first cut comes at any moment, and the rest as close behind it as the rule allows.
+test "cuts 100 ms apart lose nothing, whenever they start and whatever the load and the network" (
+  conditions: Conditions,
+  start: u16,
+) {
+  var order = copy everyone, rng = random.new(conditions.seed), at = 1ms * (start % 1500), text = ""
+  rng.shuffle(edit order)
+  for id in order {
+    text.add("{at} cut {name_of(id)}\n")
+    at += 100ms
+  }
+
+  outcome = run(plan.parse("{text}{at} end"), conditions, :flush_in_trouble)
+  expect outcome.lost_writes == 0 and not outcome.stays_stopped
+}
+
 // A leads. Each set of nodes is tried.
 test "a simultaneous cut is survived unless it takes the leader and three or four others" {
   mask = each(1..32)
@@ -67,6 +83,25 @@ test "a cluster that only lacks power hasn't stopped for good" {
   expect not outcome.is_serving() and not outcome.stays_stopped
 }
 
+// A, B and C need both D and E as witnesses, and D is out of their reach.
+test "a cluster that's only split hasn't stopped for good" {
+  outcome = outcome_of("1s cut A B C\n1s isolate D\n1s restore all\n3s end")
+  expect outcome.states == [:recovering, :recovering, :recovering, :careful, :careful]
+  expect not outcome.is_serving() and not outcome.stays_stopped
+}
+
+test "a cluster whose messages are all lost hasn't stopped for good" {
+  outcome = run(plan.parse("2s end"), Conditions { loss: 100 }, :flush_in_trouble)
+  expect not outcome.is_serving() and not outcome.stays_stopped
+}
+
+test "looking past the end of the plan adds nothing to the outcome" {
+  outcome = outcome_of("1s cut C D E\n2s end")
+  expect outcome.score.offered == 100 and outcome.events.all(event => event.at < 2s)
+  expect outcome.states == [:careful, :careful, :off, :off, :off]
+  expect outcome.flushes[2..] == outcome_of("1s end").flushes[2..]
+}
+
 test "a simultaneous cut in careful mode loses nothing" {
   outcome = outcome_of("1s cut D E\n2s cut all\n3s restore all")
   expect outcome.lost_writes == 0 and outcome.is_serving()
@@ -76,4 +111,11 @@ test "a leader that's cut off is replaced, and follows when it's back" {
   outcome = outcome_of("1s isolate A\n2s reconnect\n4s end")
   expect outcome.events.filter(event => event.change == :elected).map(event => event.node) == [0, 1]
   expect outcome.states == List.filled(5, State.fast) and outcome.is_serving()
+}
+
+test "the events say who was cut off, who stepped down and who came back" {
+  outcome = outcome_of("1s isolate A\n2s isolate E\n2050ms reconnect\n3s end")
+  events = outcome.events.filter(event => event.change is :isolated | :reconnected | :stepped_down)
+  expect events.map(event => (event.node, event.change))
+    == [(0, :isolated), (0, :stepped_down), (0, :reconnected), (4, :isolated), (4, :reconnected)]
 }

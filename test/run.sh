@@ -19,3 +19,8 @@ code=0
 "$PROGRAM" run missing 2> out || code=$?
 test "$code" = 2
 expect_text 'no such file or folder'
+
+code=0
+"$PROGRAM" demo calm > /dev/full 2> out || code=$?
+test "$code" = 3
+expect_text 'output was lost'

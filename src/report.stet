@@ -126,12 +126,12 @@ fn period(outage: Outage) -> Text {
 }
 
 fn verdict(outcome: Outcome) -> Text {
-  if not outcome.stays_stopped { return "No acknowledged write was lost.\n" }
-  truth = if outcome.lost_writes == 0 {
-    "In fact a copy of each is left, but the nodes can't know that."
-  } else {
-    "In fact no copy is left of {outcome.lost_writes.with_noun("write")}."
+  stopped = "The cluster stays stopped, because acknowledged writes may be gone."
+  lost = outcome.lost_writes.with_noun("write")
+  match (outcome.stays_stopped, outcome.lost_writes) {
+    (false, 0) => "No acknowledged write was lost.\n"
+    (false, _) => "The cluster carried on, but no copy is left of {lost}.\n"
+    (true, 0) => "{stopped}\nIn fact a copy of each is left, but the nodes can't know that.\n"
+    (true, _) => "{stopped}\nIn fact no copy is left of {lost}.\n"
   }
-
-  "The cluster stays stopped, because acknowledged writes may be gone.\n{truth}\n"
 }

@@ -37,3 +37,16 @@ test "a period that hasn't ended counts up to the end of the run" {
   outcome.score.outages = [Outage { from: 0s, to: 250ms }, Outage { from: 1s, to: none }]
   expect downtime(outcome) == "1.250s"
 }
+
+fn verdict_of(stays_stopped: Bool, lost_writes: Int) -> Text {
+  verdict(Outcome { ..outcome_with(0, 0), stays_stopped, lost_writes })
+}
+
+test "the verdict says that nothing was lost only if nothing was" {
+  stopped = "The cluster stays stopped, because acknowledged writes may be gone.\n"
+  expect verdict_of(false, 0) == "No acknowledged write was lost.\n"
+  expect verdict_of(false, 1) == "The cluster carried on, but no copy is left of 1 write.\n"
+  expect verdict_of(true, 2) == stopped + "In fact no copy is left of 2 writes.\n"
+  expect verdict_of(true, 0)
+    == stopped + "In fact a copy of each is left, but the nodes can't know that.\n"
+}

@@ -33,6 +33,8 @@ type World {
 }
 
 pub fn run(plan: Plan, conditions: Conditions, policy: Policy) -> Outcome fails Violation {
+  claim if succeeds { result.lost_writes == 0 or result.stays_stopped }
+
   var world = World {
     cluster: Cluster(policy),
     network: Network(conditions.seed, conditions.loss),
@@ -45,27 +47,27 @@ pub fn run(plan: Plan, conditions: Conditions, policy: Policy) -> Outcome fails 
   }
 
   world.run_until(plan.end)
-  Outcome {
-    end: plan.end,
-    score: world.client.score_at(plan.end),
-    events: world.events,
-    states: world.cluster.machines.map(machine => machine.state),
-    flushes: world.cluster.machines.map(machine => machine.flushes),
-    lost_writes: world.cluster.count_lost_writes(),
-    stays_stopped: not world.resumes_if_mended(),
-  }
+  score = world.client.score_at(plan.end)
+  events = replace(edit world.events, [])
+  states = world.cluster.machines.map(machine => machine.state)
+  flushes = world.cluster.machines.map(machine => machine.flushes)
+  Fate { stays_stopped, lost_writes } = world.fate_if_mended()
+  if lost_writes != 0 and not stays_stopped { fail Violation.carried_on }
+  Outcome { end: plan.end, score, events, states, flushes, lost_writes, stays_stopped }
 }
 
 // Far longer than recovery and an election take on a sound network.
 const time_to_resume = 5s
 
+type Fate { stays_stopped: Bool, lost_writes: Int }
+
 // Looks past the end of the plan, to tell a cluster that's only waiting for power from one that has
 // stopped for good.
-fn World.resumes_if_mended(take self) -> Bool {
+fn World.fate_if_mended(take self) -> Fate {
   @network = Network(0, 0)
   @apply(:restore(everyone))
   @run_until(@now + time_to_resume)
-  @cluster.leader() is not none
+  Fate { stays_stopped: @cluster.leader() is none, lost_writes: @cluster.count_lost_writes() }
 }
 
 fn World.apply(edit self, action: Action) {

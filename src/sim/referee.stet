@@ -11,6 +11,7 @@ pub table Violation  | message: LogLine {
   too_few_on_cards   | "a write was acknowledged from cards without being on three"
   voted_too_soon     | "a node that crashed in fast mode voted before it had recovered"
   leader_lacks_write | "a leader was elected without an acknowledged write"
+  carried_on         | "the cluster carried on with no copy of an acknowledged write"
   two_leaders        | "a term had two leaders"
   commits_differ     | "two nodes committed different entries"
 }

@@ -8,6 +8,7 @@ import ./quorum {
   Basis, Confirmed, Group, Mode, bare_majority, commit_basis, fast_quorum, nobody, size_of,
   witness_quorum,
 }
+import ./rules { Move, State, Trail, was_said }
 
 part node/election, node/follower, node/leader, node/recovery, node/spec
 
@@ -54,7 +55,12 @@ pub type Input = message(Message) | write(WriteId)
 pub data Ack { write: WriteId, index: Size, basis: Basis }
 
 // The flush has to finish before anything else here leaves the machine, and before the next step.
-pub data Output { flush: Flush?, messages: List<Message>, acks: List<Ack> }
+pub data Output {
+  flush: Flush?,
+  messages: List<Message>,
+  acks: List<Ack>,
+  moves: ProofOnly<List<Move>> = proof_only([]),
+}
 
 // Starts a node from what's on its card.
 pub fn Node.boot(id: NodeId, card: Card, policy: Policy, now: Duration) -> Node {
@@ -91,6 +97,11 @@ pub fn Node.mode(self) -> Mode {
 
 // Handles all that has arrived since the last step, with at most one flush.
 pub fn Node.step(edit self, now: Duration, inputs: [Input]) -> Output {
+  // It keeps the rules in src/rules.stet. Its moves account for all that it hears and says.
+  claim Trail { from: old @state(), moves: result.moves }.leads_to(@state())
+  claim hear_only(result.moves, inputs)
+  claim every message in result.messages { was_said(result.moves, message) }
+
   // The flush is all that changes the card.
   claim match result.flush {
     some(flush) => is_flushed(old @card, flush, @card)
@@ -118,7 +129,11 @@ pub fn Node.step(edit self, now: Duration, inputs: [Input]) -> Output {
   claim if old @is_recovering() and not inputs.any(input => is_answer(input)) { @is_recovering() }
 
   var messages = List<Message>()
+  spec var trail = Trail { from: @state() }
   for at, input in inputs {
+    invariant trail.from == old @state() and trail.leads_to(@state())
+    invariant hear_only(trail.moves, inputs)
+    invariant every message in messages { was_said(trail.moves, message) }
     invariant @card == old @card
     invariant every message in messages { message.body is not :accepted(_) }
     invariant if @is_recovering() { messages.is_empty() }
@@ -126,35 +141,48 @@ pub fn Node.step(edit self, now: Duration, inputs: [Input]) -> Output {
       @is_recovering()
     }
 
-    match input {
-      :write(write) => @propose(write)
-      :message(message) => if @receive(now, message) is some(reply) {
-        messages.push(@message_to(message.from, reply))
-      }
-    }
+    reply = @handle(now, input)
+    spec trail = trail.then(input_move(trail.end(), input, @state(), reply))
+    if take reply is some(message) { messages.push(message) }
   }
 
-  @watch_leader(now)
-  @watch_followers(now)
-  if now >= @timeout_at { @time_out(now) }
+  @watch_clock(now)
+  spec trail = trail.then(quiet_move(trail.end(), @state()))
   flush = @flush_if_needed()
+  spec trail = trail.then(quiet_move(trail.end(), @state()))
   acks = @commit()
-  messages.append(@announce(now))
-  Output { flush, messages, acks }
+  spec trail = trail.then(quiet_move(trail.end(), @state()))
+  news = @announce(now)
+  spec trail = trail.then(Move { before: trail.end(), after: @state(), said: news })
+  messages.append(news)
+  Output { flush, messages, acks, moves: proof_only(trail.moves) }
 }
 
 // Returns the reply, if there is one.
-fn Node.receive(edit self, now: Duration, message: Message) -> Body? {
+fn Node.handle(edit self, now: Duration, input: Input) -> Message? {
+  claim input_move(old @state(), input, @state(), result).is_lawful()
+
   // Until it has recovered, it casts no vote and gives no reply.
   claim if old @is_recovering() {
     result is none and (@header.vote is none or @header.vote == old @header.vote)
   }
 
-  claim if old @is_recovering() and message.body is not :answer(_) { @is_recovering() }
+  claim if old @is_recovering() and not is_answer(input) { @is_recovering() }
   claim if @is_recovering() { old @is_recovering() }
-  claim result is not some(:accepted(_))
+  claim if result is some(reply) { reply.body is not :accepted(_) }
   claim @card == old @card
 
+  match input {
+    :write(write) => @propose(write)
+    :message(message) => if @receive(now, message) is some(reply) {
+      return @message_to(message.from, reply)
+    }
+  }
+
+  none
+}
+
+fn Node.receive(edit self, now: Duration, message: Message) -> Body? {
   // The sender of an old message will hear of the new term, since no node stays quiet for long.
   if message.term < @header.term { return none }
   if message.term > @header.term { @enter_term(now, message.term) }
@@ -204,12 +232,24 @@ fn Node.take_role(edit self, now: Duration, take role: Role) {
   @announce_at = now
 }
 
+fn Node.watch_clock(edit self, now: Duration) {
+  claim quiet_move(old @state(), @state()).is_lawful()
+  claim @is_recovering() == old @is_recovering() and @card == old @card
+  claim if @mode() == :fast { is_in_touch(@contact(), now) }
+
+  @watch_leader(now)
+  @watch_followers(now)
+  if now >= @timeout_at { @time_out(now) }
+}
+
 fn Node.time_out(edit self, now: Duration) {
   if @role is :recovering(recovery) { return @leave_marked_term(now, recovery.mark) }
   @take_role(now, :canvassing(only(@id)))
 }
 
 fn Node.flush_if_needed(edit self) -> Flush? {
+  claim quiet_move(old @state(), @state()).is_lawful()
+
   // Only a card that's marked may lack entries.
   if @header == @saved_header and (@flushed == @log.size or @header.mark is not none) {
     return none
@@ -224,6 +264,7 @@ fn Node.flush_if_needed(edit self) -> Flush? {
 
 // Returns what the node says unasked. It says it again at each heartbeat, in case it was lost.
 fn Node.announce(edit self, now: Duration) -> List<Message> {
+  claim Move { before: old @state(), after: @state(), said: result }.is_lawful()
   claim @is_recovering() == old @is_recovering() and @contact() == old @contact()
   claim @confirmations() == old @confirmations()
   claim every message in result { is_honest(message.body, @flushed) }

@@ -64,6 +64,7 @@ fn Node.watch_followers(edit self, now: Duration) {
 // test here: an append runs to the end of the log, so each confirmation covers the term's first
 // entry.
 fn Node.commit(edit self) -> List<Ack> {
+  claim quiet_move(old @state(), @state()).is_lawful()
   claim @is_recovering() == old @is_recovering() and @contact() == old @contact()
   claim every ack in result { is_backed(ack, @confirmations(), @log) }
 

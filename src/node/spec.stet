@@ -41,3 +41,38 @@ spec fn is_honest(body: Body, flushed: Size) -> Bool {
 spec fn is_answer(input: Input) -> Bool {
   input is :message(message) and message.body is :answer(_)
 }
+
+// The node as src/rules.stet sees it.
+pub spec fn Node.state(self) -> State {
+  State {
+    id: @id,
+    header: @header,
+    log: @log,
+    card: @card,
+    standing: match @role {
+      :recovering(_) => :recovering
+      :waiting | :canvassing(_) | :follower(_) => :ordinary
+      :candidate(_) => :candidate
+      :leader(_) => :leader
+    },
+    backers: if @role is :candidate(voters) { voters } else { nobody },
+  }
+}
+
+spec fn quiet_move(before: State, after: State) -> Move { Move { before, after } }
+
+spec fn input_move(before: State, input: Input, after: State, reply: Message?) -> Move {
+  Move {
+    before,
+    after,
+    heard: if input is :message(message) { message } else { none },
+    said: if reply is some(message) { [message] } else { [] },
+  }
+}
+
+// The moves hear nothing but these inputs.
+pub spec fn hear_only(moves: [Move], inputs: [Input]) -> Bool {
+  every move in moves {
+    if move.heard is some(message) { inputs.has(:message(message)) }
+  }
+}

@@ -40,6 +40,10 @@ pub spec fn covers(log: [Entry], term: Int, size: Int) -> Bool {
   last_term(log) > term or (last_term(log) == term and log.size >= size)
 }
 
+pub spec fn keeps_up(log: [Entry], other: [Entry]) -> Bool {
+  covers(log, last_term(other), other.size)
+}
+
 pub spec fn Move.is_lawful(self) -> Bool {
   opaque
   @keeps_its_word() and @stands_fairly() and every message in @said { @may_say(message) }

@@ -31,6 +31,18 @@ pub spec fn State.is_candidate(self) -> Bool { @standing is :candidate }
 
 pub spec fn State.is_leader(self) -> Bool { @standing is :leader }
 
+// Between steps, the card has the header. A node that has just restarted counts its recovery at
+// once, and saves that in its first step.
+pub spec fn State.is_saved(self) -> Bool {
+  saved = @card.header
+  @header == saved
+    or (@is_recovering()
+      and @header.term == saved.term
+      and @header.vote == saved.vote
+      and @header.mark == saved.mark
+      and @header.recoveries == saved.recoveries + 1)
+}
+
 pub spec fn last_term(log: [Entry]) -> Int {
   if log.size == 0 { 0 } else { log[log.size - 1].term }
 }

@@ -1,8 +1,9 @@
 // The proof that the rules in src/rules.stet add up to a safe cluster.
 import ./card { Card, Header }
-import ./members { NodeId }
+import ./members { NodeId, member_count }
 import ./messages { Message }
+import ./node { Input, Node, Policy }
 import ./quorum { nobody }
-import ./rules { Move, State, keeps_up, was_said }
+import ./rules { Move, State, Trail, keeps_up, was_said }
 
-part safety/history, safety/elections
+part safety/history, safety/elections, safety/ensemble

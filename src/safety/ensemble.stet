@@ -1,0 +1,97 @@
+// Five real nodes, with the worst clocks, network and power that there could be. Whatever its
+// caller does, an ensemble's past is a History, so all that's proved of histories is true of the
+// nodes' code.
+part of safety
+
+pub type Ensemble {
+  pub readonly nodes: List<Node>,
+  pub readonly cards: List<Card>,
+  pub readonly sent: List<Message> = [],
+  history: ProofOnly<History> = proof_only(History { moves: [] }),
+}
+  claim @nodes.size == 5 and @cards.size == 5
+  claim every id in 0..5 {
+    @nodes[id].state() == last_state(@history.moves, id)
+      and @nodes[id].state().card == @cards[id]
+      and @nodes[id].state().is_saved()
+  }
+  claim every message in @sent { was_said(@history.moves, message) }
+
+pub fn Ensemble.new(policy: Policy) -> Ensemble {
+  Ensemble {
+    nodes: List.filled_by(member_count, id => Node.boot(id, Card {}, policy, 0s)),
+    cards: List.filled(member_count, Card {}),
+  }
+}
+
+// A node may be given any time, any writes, and any messages that were ever sent to it. A step
+// whose flush doesn't finish sends nothing, so it's the same as a restart in its place.
+pub fn Ensemble.step(edit self, id: NodeId, now: Duration, inputs: [Input]) {
+  require inputs.all(
+    input => input is not :message(message) or (message.to == id and @sent.has(message))
+  )
+  claim (old @history).moves.is_prefix_of(@history.moves)
+
+  spec from = @nodes[id].state()
+  output = @nodes[id].step(now, inputs)
+  if output.flush is some(flush) { @cards[id].apply(flush) }
+  @sent.extend(output.messages)
+  proof history_grows(@history.moves, Trail { from, moves: output.moves })
+  @history = proof_only(History { moves: @history.moves + output.moves })
+}
+
+// The node loses power, and starts again from its card. While it's off, it just takes no steps.
+pub fn Ensemble.restart(edit self, id: NodeId, now: Duration, policy: Policy) {
+  claim (old @history).moves.is_prefix_of(@history.moves)
+
+  spec from = @nodes[id].state()
+  @nodes[id] = Node.boot(id, @cards[id], policy, now)
+  spec move = Move { before: from, after: @nodes[id].state() }
+  prove move.is_lawful() by { unfold move.is_lawful() }
+  proof history_grows(@history.moves, Trail { from, moves: [move] })
+  @history = proof_only(History { moves: @history.moves + [move] })
+}
+
+// A history can go on with any lawful trail of one node's.
+proof fn history_grows(moves: [Move], trail: Trail) {
+  require is_history(moves),
+    trail.leads_to(trail.end()),
+    trail.from == last_state(moves, trail.from.id)
+  require every move in trail.moves {
+    if move.heard is some(message) { message.to == trail.from.id and was_said(moves, message) }
+  }
+
+  decreases trail.moves.size
+
+  spec longer = moves + trail.moves
+  claim is_history(longer) and trail.end().id == trail.from.id
+  claim every id in 0..5 {
+    last_state(longer, id) == if id == trail.from.id { trail.end() } else { last_state(moves, id) }
+  }
+
+  if trail.moves.last() is some(move) {
+    rest = trail.moves[..trail.moves.size - 1]
+    history_grows(moves, Trail { from: trail.from, moves: rest })
+    unfold move.is_lawful()
+    prove can_follow(moves + rest, move)
+    prove longer == moves + rest + [move]
+    one_more_move(moves + rest, move)
+  } else {
+    prove longer == moves
+  }
+}
+
+proof fn one_more_move(moves: [Move], move: Move) {
+  require is_history(moves), can_follow(moves, move)
+
+  spec longer = moves + [move]
+  claim is_history(longer)
+  claim every id in 0..5 {
+    last_state(longer, id) == if id == move.after.id { move.after } else { last_state(moves, id) }
+  }
+
+  unfold is_history(moves)
+  unfold is_history(longer)
+  prove every time in 0..=moves.size { longer[..time] == moves[..time] }
+  prove longer[..moves.size] == moves
+}

@@ -3,9 +3,9 @@
 //
 // They share no arithmetic with the node's code, so that a slip there breaks a proof.
 import ./card { Card, Header }
-import ./entries { Entry }
+import ./entries { Entry, Position }
 import ./members { NodeId }
-import ./messages { Message }
+import ./messages { Answer, Append, Message }
 import ./quorum { Group }
 
 pub spec type Standing = recovering | ordinary | candidate | leader
@@ -21,7 +21,13 @@ pub spec data State {
 }
 
 // A step of a node is several moves: one for each input, and a few more to finish.
-pub spec data Move { before: State, after: State, heard: Message? = none, said: List<Message> = [] }
+pub spec data Move {
+  before: State,
+  after: State,
+  heard: Message? = none,
+  said: List<Message> = [],
+  is_restart: Bool = false,
+}
 
 pub spec fn State.term(self) -> Int { @header.term }
 
@@ -56,9 +62,17 @@ pub spec fn keeps_up(log: [Entry], other: [Entry]) -> Bool {
   covers(log, last_term(other), other.size)
 }
 
+pub spec fn passes(log: [Entry], position: Position) -> Bool {
+  position.size <= log.size and last_term(log[..position.size]) == position.term
+}
+
 pub spec fn Move.is_lawful(self) -> Bool {
   opaque
-  @keeps_its_word() and @stands_fairly() and every message in @said { @may_say(message) }
+  @keeps_its_word()
+    and @stands_fairly()
+    and @edits_log_fairly()
+    and @saves_fairly()
+    and every message in @said { @may_say(message) }
 }
 
 pub spec fn Move.is_in_one_term(self) -> Bool { @after.term() == @before.term() }
@@ -109,11 +123,66 @@ pub spec fn Move.wins_election(self) -> Bool {
   @before.is_candidate() and range_list(0, 5).count(id => @has_vote(id)) >= 3
 }
 
+// A leader only adds entries of its own term, and adds one as it takes office. Any other node takes
+// entries only from an append, from an answer while it recovers, or from its card when it restarts.
+pub spec fn Move.edits_log_fairly(self) -> Bool {
+  if @is_restart { return @restarts() }
+  if @after.is_leader() {
+    return @adds_entry() or (@before.is_leader() and @after.log == @before.log)
+  }
+
+  @after.log == @before.log or @taken_append() is not none or @takes_better_log()
+}
+
+pub spec fn Move.restarts(self) -> Bool {
+  @after.log == @before.card.log
+    and @after.card == @before.card
+    and not @after.is_candidate()
+    and not @after.is_leader()
+    and @said.size == 0
+}
+
+pub spec fn Move.adds_entry(self) -> Bool {
+  @after.log.size == @before.log.size + 1
+    and @before.log.is_prefix_of(@after.log)
+    and last_term(@after.log) == @after.term()
+}
+
+// The append fits the log, which is now the sender's, unless it had all of that already.
+pub spec fn Move.taken_append(self) -> Append? {
+  message = try @heeded()
+  :append(append) = message.body else return none
+  if @before.is_recovering() or not passes(@before.log, append.after) { return none }
+  senders = @before.log[..append.after.size] + append.entries
+  merged = if senders.is_prefix_of(@before.log) { @before.log } else { senders }
+  if @after.log == merged { append } else { none }
+}
+
+pub spec fn Move.heeded_answer(self) -> Answer? {
+  message = try @heeded()
+  if message.body is :answer(answer) { answer } else { none }
+}
+
+pub spec fn Move.takes_better_log(self) -> Bool {
+  @before.is_recovering()
+    and @heeded_answer() is some(answer)
+    and not keeps_up(@before.log, answer.log)
+    and @after.log == answer.log
+}
+
+// A flush saves the header and the whole log.
+pub spec fn Move.saves_fairly(self) -> Bool {
+  @after.card == @before.card
+    or (@after.card.header == @after.header and @after.card.log == @after.log)
+}
+
 pub spec fn Move.may_say(self, message: Message) -> Bool {
   message.from == @after.id and message.term == @after.term() and match message.body {
     :request_vote(end) =>
       @after.is_candidate() and end.term == last_term(@after.log) and end.size == @after.log.size
     :vote => @may_vote(message.to)
+    :append(append) => @after.may_send(append)
+    :answer(answer) => answer.log == @after.log
     else => true
   }
 }
@@ -127,6 +196,11 @@ pub spec fn Move.may_vote(self, candidate: NodeId) -> Bool {
     and @after.header.vote == candidate
     and not @after.is_recovering()
     and (end.term > own or (end.term == own and end.size >= @after.log.size))
+}
+
+// An append is the end of the leader's log.
+pub spec fn State.may_send(self, append: Append) -> Bool {
+  @is_leader() and passes(@log, append.after) and append.entries == @log[append.after.size..]
 }
 
 // The moves that a node makes, one after another, starting from a state.

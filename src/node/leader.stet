@@ -90,7 +90,13 @@ fn Node.commit(edit self) -> List<Ack> {
 fn Node.send_appends(edit self, is_heartbeat: Bool) -> List<Message> {
   claim @is_recovering() == old @is_recovering() and @contact() == old @contact()
   claim @confirmations() == old @confirmations()
-  claim every message in result { message.body is :append(_) }
+  claim @state() == old @state()
+  claim every message in result {
+    message.from == @id
+      and message.term == @header.term
+      and message.body is :append(append)
+      and @state().may_send(append)
+  }
 
   var messages = List<Message>()
   mode = @mode()

@@ -2,7 +2,7 @@
 // move, and leave out all that's only about timing. src/node.stet is proved to keep them.
 //
 // They share no arithmetic with the node's code, so that a slip there breaks a proof.
-import ./card { Card, Header }
+import ./card { Card, FastMark, Header }
 import ./entries { Entry, Position }
 import ./members { NodeId }
 import ./messages { Answer, Append, Message }
@@ -17,7 +17,7 @@ pub spec data State {
   log: List<Entry>,
   card: Card,
   standing: Standing,
-  backers: Group,  // Who has voted for a candidate.
+  backers: Group,  // A candidate's voters, or the witnesses of a node that's recovering.
 }
 
 // A step of a node is several moves: one for each input, and a few more to finish.
@@ -72,6 +72,8 @@ pub spec fn Move.is_lawful(self) -> Bool {
     and @stands_fairly()
     and @edits_log_fairly()
     and @saves_fairly()
+    and @marks_fairly()
+    and @recovers_fairly()
     and every message in @said { @may_say(message) }
 }
 
@@ -137,8 +139,10 @@ pub spec fn Move.edits_log_fairly(self) -> Bool {
 pub spec fn Move.restarts(self) -> Bool {
   @after.log == @before.card.log
     and @after.card == @before.card
-    and not @after.is_candidate()
-    and not @after.is_leader()
+    and @after.header.mark == @before.card.header.mark
+    and @after.standing
+      == if @after.header.mark is none { Standing.ordinary } else { Standing.recovering }
+    and not @after.backers.has(true)
     and @said.size == 0
 }
 
@@ -176,13 +180,65 @@ pub spec fn Move.saves_fairly(self) -> Bool {
     or (@after.card.header == @after.header and @after.card.log == @after.log)
 }
 
+// A mark names the node's term and that term's leader. It stays for as long as the node is
+// recovering, and otherwise no longer than the term.
+pub spec fn Move.marks_fairly(self) -> Bool {
+  mark = @after.header.mark else return not @after.is_recovering()
+  is_kept = @before.header.mark == mark
+  if @after.is_recovering() { return is_kept }
+  not @after.is_candidate()
+    and ((is_kept and @is_in_one_term() and not @before.is_recovering()) or @may_mark(mark))
+}
+
+pub spec fn Move.may_mark(self, mark: FastMark) -> Bool {
+  mark.term == @after.term()
+    and ((@after.is_leader() and mark.leader == @after.id)
+      or (@heeded() is some(message)
+        and message.body is :append(_)
+        and message.from == mark.leader))
+}
+
+// A recovery begins with a restart, and has a new number. It ends only on a good enough answer.
+pub spec fn Move.recovers_fairly(self) -> Bool {
+  @after.header.recoveries >= @before.header.recoveries
+    and match (@before.is_recovering(), @after.is_recovering()) {
+      (false, false) => true
+      (false, true) => @is_restart and @after.header.recoveries > @before.header.recoveries
+      (true, true) => every id in 0..5 { not @after.backers[id] or @has_witness(id) }
+      (true, false) => not @is_restart and @has_learned_enough()
+    }
+}
+
+// This peer answered a question from this recovery, and the log is now at least as good as its.
+pub spec fn Move.learns_from(self, peer: NodeId) -> Bool {
+  @heeded() is some(message)
+    and message.from == peer
+    and message.body is :answer(answer)
+    and answer.recovery == @before.header.recoveries
+    and keeps_up(@after.log, answer.log)
+}
+
+// A witness is a peer that answered after it had left the marked term.
+pub spec fn Move.has_witness(self, peer: NodeId) -> Bool {
+  mark = @before.header.mark else return false
+  @before.backers[peer] or (@learns_from(peer) and @after.term() > mark.term)
+}
+
+pub spec fn Move.has_learned_enough(self) -> Bool {
+  mark = @before.header.mark else return false
+  @learns_from(mark.leader)
+    or last_term(@after.log) > mark.term
+    or range_list(0, 5).count(peer => @has_witness(peer)) >= 2
+}
+
 pub spec fn Move.may_say(self, message: Message) -> Bool {
   message.from == @after.id and message.term == @after.term() and match message.body {
     :request_vote(end) =>
       @after.is_candidate() and end.term == last_term(@after.log) and end.size == @after.log.size
     :vote => @may_vote(message.to)
     :append(append) => @after.may_send(append)
-    :answer(answer) => answer.log == @after.log
+    :ask(question) => question.recovery == @after.header.recoveries
+    :answer(answer) => @may_answer(message.to, answer)
     else => true
   }
 }
@@ -196,6 +252,16 @@ pub spec fn Move.may_vote(self, candidate: NodeId) -> Bool {
     and @after.header.vote == candidate
     and not @after.is_recovering()
     and (end.term > own or (end.term == own and end.size >= @after.log.size))
+}
+
+// An answer is the whole log of a node that isn't recovering, and repeats its question's number.
+pub spec fn Move.may_answer(self, asker: NodeId, answer: Answer) -> Bool {
+  not @after.is_recovering()
+    and answer.log == @after.log
+    and @heeded() is some(message)
+    and message.from == asker
+    and message.body is :ask(question)
+    and question.recovery == answer.recovery
 }
 
 // An append is the end of the leader's log.

@@ -55,7 +55,11 @@ pub spec fn Node.state(self) -> State {
       :candidate(_) => :candidate
       :leader(_) => :leader
     },
-    backers: if @role is :candidate(voters) { voters } else { nobody },
+    backers: match @role {
+      :candidate(voters) => voters
+      :recovering(recovery) => recovery.witnesses
+      else => nobody
+    },
   }
 }
 

@@ -187,7 +187,7 @@ proof fn append_moves_forward(history: History, time: Int, message: Message, app
 }
 
 // Only a restart can set a log back.
-pub proof fn log_moves_forward(history: History, time: Int) {
+proof fn log_moves_forward(history: History, time: Int) {
   require 0 <= time < history.end()
 
   spec move = history.moves[time]

@@ -248,7 +248,7 @@ fn Node.time_out(edit self, now: Duration) {
 }
 
 fn Node.flush_if_needed(edit self) -> Flush? {
-  claim quiet_move(old @state(), @state()).is_lawful()
+  claim quiet_move(old @state(), @state()).is_lawful() and @state().is_flushed()
 
   // Only a card that's marked may lack entries.
   if @header == @saved_header and (@flushed == @log.size or @header.mark is not none) {
@@ -264,6 +264,7 @@ fn Node.flush_if_needed(edit self) -> Flush? {
 
 // Returns what the node says unasked. It says it again at each heartbeat, in case it was lost.
 fn Node.announce(edit self, now: Duration) -> List<Message> {
+  proved require @state().is_flushed()
   claim Move { before: old @state(), after: @state(), said: result }.is_lawful()
   claim @is_recovering() == old @is_recovering() and @contact() == old @contact()
   claim @confirmations() == old @confirmations()

@@ -6,7 +6,7 @@ import ./card { Card, FastMark, Header }
 import ./entries { Entry, Position }
 import ./members { NodeId }
 import ./messages { Answer, Append, Message }
-import ./quorum { Group }
+import ./quorum { Basis, Confirmed, Group }
 
 pub spec type Standing = recovering | ordinary | candidate | leader
 
@@ -17,7 +17,9 @@ pub spec data State {
   log: List<Entry>,
   card: Card,
   standing: Standing,
-  backers: Group,  // A candidate's voters, or the witnesses of a node that's recovering.
+  backers: Group,         // A candidate's voters, or the witnesses of a node that's recovering.
+  matched: Size,          // How much of its leader's log a follower is about to confirm.
+  tally: [Confirmed; 5],  // How much of its log a leader counts each member as having.
 }
 
 // A step of a node is several moves: one for each input, and a few more to finish.
@@ -49,6 +51,15 @@ pub spec fn State.is_saved(self) -> Bool {
       and @header.recoveries == saved.recoveries + 1)
 }
 
+// Its flush is done: the card has the header, and either the whole log or a mark.
+pub spec fn State.is_flushed(self) -> Bool {
+  @card.header == @header and (@header.mark is not none or @log.is_prefix_of(@card.log))
+}
+
+pub spec fn State.has_on_card(self, size: Int) -> Bool {
+  0 <= size <= @log.size and @log[..size].is_prefix_of(@card.log)
+}
+
 pub spec fn last_term(log: [Entry]) -> Int {
   if log.size == 0 { 0 } else { log[log.size - 1].term }
 }
@@ -74,6 +85,8 @@ pub spec fn Move.is_lawful(self) -> Bool {
     and @saves_fairly()
     and @marks_fairly()
     and @recovers_fairly()
+    and @matches_fairly()
+    and @tallies_fairly()
     and every message in @said { @may_say(message) }
 }
 
@@ -231,12 +244,46 @@ pub spec fn Move.has_learned_enough(self) -> Bool {
     or range_list(0, 5).count(peer => @has_witness(peer)) >= 2
 }
 
+// A follower has matched only as far as the end of an append that it took in this term.
+pub spec fn Move.matches_fairly(self) -> Bool {
+  @after.matched == 0
+    or (@after.matched == @before.matched and @is_in_one_term() and not @is_restart)
+    or (@taken_append() is some(append)
+      and @after.matched == append.after.size + append.entries.size)
+}
+
+// A leader counts a follower as having no more than it has confirmed in this term, and itself as
+// having no more than it really has.
+pub spec fn Move.tallies_fairly(self) -> Bool {
+  not @after.is_leader() or every id in 0..5 { @counts_itself(id) or @counts_confirmed(id) }
+}
+
+pub spec fn Move.counts_itself(self, id: NodeId) -> Bool {
+  id == @after.id
+    and @after.is_flushed()
+    and @after.tally[id].held <= @after.log.size
+    and @after.has_on_card(@after.tally[id].flushed)
+}
+
+pub spec fn Move.counts_confirmed(self, id: NodeId) -> Bool {
+  known = if @before.is_leader() { @before.tally[id] } else { Confirmed {} }
+  told = @confirmation_from(id) else Confirmed {}
+  @after.tally[id].held <= max(max(known.held, known.flushed), told.held)
+    and @after.tally[id].flushed <= max(known.flushed, told.flushed)
+}
+
+pub spec fn Move.confirmation_from(self, id: NodeId) -> Confirmed? {
+  message = try @heeded()
+  if message.from == id and message.body is :accepted(confirmed) { confirmed } else { none }
+}
+
 pub spec fn Move.may_say(self, message: Message) -> Bool {
   message.from == @after.id and message.term == @after.term() and match message.body {
     :request_vote(end) =>
       @after.is_candidate() and end.term == last_term(@after.log) and end.size == @after.log.size
     :vote => @may_vote(message.to)
     :append(append) => @after.may_send(append)
+    :accepted(confirmed) => @is_in_one_term() and @before.may_confirm(confirmed)
     :ask(question) => question.recovery == @after.header.recoveries
     :answer(answer) => @may_answer(message.to, answer)
     else => true
@@ -264,9 +311,20 @@ pub spec fn Move.may_answer(self, asker: NodeId, answer: Answer) -> Bool {
     and question.recovery == answer.recovery
 }
 
-// An append is the end of the leader's log.
+// A follower confirms what it has matched, after its flush, and calls it flushed only if it is.
+pub spec fn State.may_confirm(self, confirmed: Confirmed) -> Bool {
+  not @is_recovering()
+    and @is_flushed()
+    and confirmed.held == @matched
+    and (confirmed.flushed == 0 or (confirmed.flushed == @matched and @has_on_card(@matched)))
+}
+
+// An append is the end of the leader's log, and is sent after its flush.
 pub spec fn State.may_send(self, append: Append) -> Bool {
-  @is_leader() and passes(@log, append.after) and append.entries == @log[append.after.size..]
+  @is_leader()
+    and @is_flushed()
+    and passes(@log, append.after)
+    and append.entries == @log[append.after.size..]
 }
 
 // The moves that a node makes, one after another, starting from a state.

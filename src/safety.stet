@@ -4,7 +4,13 @@ import ./entries { Entry }
 import ./members { NodeId, member_count }
 import ./messages { Append, Message }
 import ./node { Input, Node, Policy }
-import ./quorum { Basis, nobody }
+import ./quorum { Basis, Confirmed, nobody }
 import ./rules { Move, State, Trail, covers, keeps_up, last_term, was_said }
 
-part safety/history, safety/elections, safety/logs, safety/marks, safety/pledges, safety/ensemble
+part safety/history
+part safety/elections
+part safety/logs
+part safety/marks
+part safety/pledges
+part safety/tallies
+part safety/ensemble

@@ -64,6 +64,7 @@ fn Node.watch_followers(edit self, now: Duration) {
 // test here: an append runs to the end of the log, so each confirmation covers the term's first
 // entry.
 fn Node.commit(edit self) -> List<Ack> {
+  proved require @state().is_flushed()
   claim quiet_move(old @state(), @state()).is_lawful()
   claim @is_recovering() == old @is_recovering() and @contact() == old @contact()
   claim every ack in result { is_backed(ack, @confirmations(), @log) }
@@ -88,6 +89,7 @@ fn Node.commit(edit self) -> List<Ack> {
 
 // New entries go out at once. A heartbeat is an append that may have none.
 fn Node.send_appends(edit self, is_heartbeat: Bool) -> List<Message> {
+  proved require @state().is_flushed()
   claim @is_recovering() == old @is_recovering() and @contact() == old @contact()
   claim @confirmations() == old @confirmations()
   claim @state() == old @state()

@@ -60,6 +60,8 @@ pub spec fn Node.state(self) -> State {
       :recovering(recovery) => recovery.witnesses
       else => nobody
     },
+    matched: if @role is :follower(following) { following.matched else 0 } else { 0 },
+    tally: @confirmations() else [Confirmed {}; member_count],
   }
 }
 

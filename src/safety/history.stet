@@ -29,7 +29,16 @@ spec fn last_state(moves: [Move], id: NodeId) -> State {
 }
 
 spec fn blank_state(id: NodeId) -> State {
-  State { id, header: Header {}, log: [], card: Card {}, standing: :ordinary, backers: nobody }
+  State {
+    id,
+    header: Header {},
+    log: [],
+    card: Card {},
+    standing: :ordinary,
+    backers: nobody,
+    matched: 0,
+    tally: [Confirmed {}; 5],
+  }
 }
 
 spec fn History.end(self) -> Int { @moves.size }

@@ -61,7 +61,7 @@ proof fn pledge_came_first(history: History, time: Int, id: NodeId, pledge: Pled
   if made > time { time_goes_forward(history, time, made, id) }
 }
 
-pub proof fn pledge_is_kept(history: History, time: Int, id: NodeId, pledge: Pledge) {
+proof fn pledge_is_kept(history: History, time: Int, id: NodeId, pledge: Pledge) {
   require 0 <= time <= history.end(),
     history.is_chosen(pledge),
     history.has_pledged(time, id, pledge)

@@ -99,7 +99,7 @@ pub fn Node.mode(self) -> Mode {
 pub fn Node.step(edit self, now: Duration, inputs: [Input]) -> Output {
   // It keeps the rules in src/rules.stet. Its moves account for all that it hears and says.
   claim Trail { from: old @state(), moves: result.moves }.leads_to(@state())
-  claim hear_only(result.moves, inputs)
+  claim not result.moves.is_empty() and hear_only(result.moves, inputs)
   claim every message in result.messages { was_said(result.moves, message) }
 
   // The flush is all that changes the card.

@@ -15,6 +15,7 @@ pub spec data State {
   id: NodeId,
   header: Header,
   log: List<Entry>,
+  committed: Size,
   card: Card,
   standing: Standing,
   backers: Group,         // A candidate's voters, or the witnesses of a node that's recovering.
@@ -87,6 +88,7 @@ pub spec fn Move.is_lawful(self) -> Bool {
     and @recovers_fairly()
     and @matches_fairly()
     and @tallies_fairly()
+    and @commits_fairly()
     and every message in @said { @may_say(message) }
 }
 
@@ -151,6 +153,7 @@ pub spec fn Move.edits_log_fairly(self) -> Bool {
 
 pub spec fn Move.restarts(self) -> Bool {
   @after.log == @before.card.log
+    and @after.committed == 0
     and @after.card == @before.card
     and @after.header.mark == @before.card.header.mark
     and @after.standing
@@ -277,6 +280,24 @@ pub spec fn Move.confirmation_from(self, id: NodeId) -> Confirmed? {
   if message.from == id and message.body is :accepted(confirmed) { confirmed } else { none }
 }
 
+// A leader commits what its tally shows enough copies of, and a follower what its leader has
+// committed.
+pub spec fn Move.commits_fairly(self) -> Bool {
+  @is_restart
+    or @after.committed == @before.committed
+    or (@taken_append() is some(append) and @after.committed == append.committed)
+    or @after.has_copies(@after.committed, :memory)
+    or @after.has_copies(@after.committed, :cards)
+}
+
+// It leads, and its tally shows its first `size` entries in four memories, or on three cards.
+pub spec fn State.has_copies(self, size: Int, basis: Basis) -> Bool {
+  @is_leader() and size <= @log.size and match basis {
+    :memory => @tally.count(each => each.held >= size) >= 4
+    :cards => @tally.count(each => each.flushed >= size) >= 3
+  }
+}
+
 pub spec fn Move.may_say(self, message: Message) -> Bool {
   message.from == @after.id and message.term == @after.term() and match message.body {
     :request_vote(end) =>
@@ -325,6 +346,7 @@ pub spec fn State.may_send(self, append: Append) -> Bool {
     and @is_flushed()
     and passes(@log, append.after)
     and append.entries == @log[append.after.size..]
+    and append.committed == @committed
 }
 
 // The moves that a node makes, one after another, starting from a state.

@@ -48,6 +48,7 @@ pub spec fn Node.state(self) -> State {
     id: @id,
     header: @header,
     log: @log,
+    committed: @committed,
     card: @card,
     standing: match @role {
       :recovering(_) => :recovering

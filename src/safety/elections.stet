@@ -119,13 +119,7 @@ proof fn leader_was_elected(history: History, time: Int, id: NodeId) {
   }
 }
 
-pub proof fn one_leader_per_term(
-  history: History,
-  time: Int,
-  a: NodeId,
-  other_time: Int,
-  b: NodeId,
-) {
+proof fn one_leader_per_term(history: History, time: Int, a: NodeId, other_time: Int, b: NodeId) {
   require 0 <= time <= history.end(), 0 <= other_time <= history.end()
   require history.at(time, a).is_leader(), history.at(other_time, b).is_leader()
   require history.at(time, a).term() == history.at(other_time, b).term()

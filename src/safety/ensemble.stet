@@ -7,6 +7,7 @@ pub type Ensemble {
   pub readonly nodes: List<Node>,
   pub readonly cards: List<Card>,
   pub readonly sent: List<Message> = [],
+  pub readonly past: List<Node> = [],  // Each node as it was after each of its steps.
   history: ProofOnly<History> = proof_only(History { moves: [] }),
 }
   claim @nodes.size == 5 and @cards.size == 5
@@ -16,6 +17,7 @@ pub type Ensemble {
       and @nodes[id].state().is_saved()
   }
   claim every message in @sent { was_said(@history.moves, message) }
+  claim every node in @past { was_reached(@history.moves, node.state()) }
 
 pub fn Ensemble.new(policy: Policy) -> Ensemble {
   Ensemble {
@@ -36,6 +38,7 @@ pub fn Ensemble.step(edit self, id: NodeId, now: Duration, inputs: [Input]) {
   output = @nodes[id].step(now, inputs)
   if output.flush is some(flush) { @cards[id].apply(flush) }
   @sent.extend(output.messages)
+  @past.push(@nodes[id])
   proof history_grows(@history.moves, Trail { from, moves: output.moves })
   @history = proof_only(History { moves: @history.moves + output.moves })
 }

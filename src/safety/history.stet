@@ -33,6 +33,7 @@ spec fn blank_state(id: NodeId) -> State {
     id,
     header: Header {},
     log: [],
+    committed: 0,
     card: Card {},
     standing: :ordinary,
     backers: nobody,
@@ -94,4 +95,19 @@ proof fn trace_back(history: History, time: Int, message: Message) {
   prove 0 <= sent < time and history.moves[sent].said.has(message)
   recall(history, sent, history.moves[sent].after.id)
   unfold history.moves[sent].is_lawful()
+}
+
+spec fn was_reached(moves: [Move], state: State) -> Bool {
+  any move in moves { move.after == state }
+}
+
+// A time at which a node was in this state.
+spec fn History.reached_at(self, state: State) -> Int {
+  opaque
+
+  claim if was_reached(@moves, state) { 0 < result <= @end() and @at(result, state.id) == state }
+
+  time = @moves.find_where(move => move.after == state) else return 0
+  proof recall(self, time, state.id)
+  time + 1
 }

@@ -5,6 +5,10 @@ part of safety
 // The first `size` entries of the log of this term's leader, in memory or on a card.
 spec data Pledge { term: Int, size: Int, basis: Basis }
 
+spec fn Pledge.quorum(self) -> Int {
+  if @basis == :memory { 4 } else { 3 }
+}
+
 spec fn Pledge.is_in(self, log: [Entry]) -> Bool { covers(log, @term, @size) }
 
 // The card has the entries, or else will send the node to look for them.
@@ -47,8 +51,7 @@ spec fn History.pledged_at(self, by: Int, id: NodeId, pledge: Pledge) -> Int {
 
 // Enough nodes make the pledge, sooner or later.
 spec fn History.is_chosen(self, pledge: Pledge) -> Bool {
-  range_list(0, 5).count(id => @has_pledged(@end(), id, pledge))
-    >= if pledge.basis == :memory { 4 } else { 3 }
+  range_list(0, 5).count(id => @has_pledged(@end(), id, pledge)) >= pledge.quorum()
 }
 
 // A node that has left a term has made all its pledges about it.

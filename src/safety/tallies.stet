@@ -158,7 +158,7 @@ proof fn pledge_implies(history: History, time: Int, id: NodeId, made: Pledge, l
   }
 }
 
-pub proof fn tally_is_true(history: History, time: Int, leader: NodeId, id: NodeId) {
+proof fn tally_is_true(history: History, time: Int, leader: NodeId, id: NodeId) {
   require 0 <= time <= history.end()
 
   spec now = history.at(time, leader)

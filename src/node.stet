@@ -101,6 +101,7 @@ pub fn Node.step(edit self, now: Duration, inputs: [Input]) -> Output {
   claim Trail { from: old @state(), moves: result.moves }.leads_to(@state())
   claim not result.moves.is_empty() and hear_only(result.moves, inputs)
   claim every message in result.messages { was_said(result.moves, message) }
+  claim every ack in result.acks { @state().may_acknowledge(ack) }
 
   // The flush is all that changes the card.
   claim match result.flush {
@@ -268,6 +269,7 @@ fn Node.announce(edit self, now: Duration) -> List<Message> {
   claim Move { before: old @state(), after: @state(), said: result }.is_lawful()
   claim @is_recovering() == old @is_recovering() and @contact() == old @contact()
   claim @confirmations() == old @confirmations()
+  claim if old @is_leader() { @state() == old @state() }
   claim every message in result { is_honest(message.body, @flushed) }
   claim if @is_recovering() {
     every message in result { message.body is :ask(_) }

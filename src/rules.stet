@@ -6,6 +6,7 @@ import ./card { Card, FastMark, Header }
 import ./entries { Entry, Position }
 import ./members { NodeId }
 import ./messages { Answer, Append, Message }
+import ./node { Ack }
 import ./quorum { Basis, Confirmed, Group }
 
 pub spec type Standing = recovering | ordinary | candidate | leader
@@ -296,6 +297,13 @@ pub spec fn State.has_copies(self, size: Int, basis: Basis) -> Bool {
     :memory => @tally.count(each => each.held >= size) >= 4
     :cards => @tally.count(each => each.flushed >= size) >= 3
   }
+}
+
+// It acknowledges a write only as an entry of its own term, with enough copies.
+pub spec fn State.may_acknowledge(self, ack: Ack) -> Bool {
+  @has_copies(ack.index + 1, ack.basis)
+    and @log[ack.index].term == @term()
+    and @log[ack.index].write == ack.write
 }
 
 pub spec fn Move.may_say(self, message: Message) -> Bool {

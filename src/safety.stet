@@ -1,9 +1,9 @@
 // The proof that the rules in src/rules.stet add up to a safe cluster.
 import ./card { Card, FastMark, Header }
-import ./entries { Entry }
+import ./entries { Entry, Term }
 import ./members { NodeId, member_count }
 import ./messages { Append, Message }
-import ./node { Input, Node, Policy }
+import ./node { Ack, Input, Node, Policy }
 import ./quorum { Basis, Confirmed, nobody }
 import ./rules { Move, State, Trail, covers, keeps_up, last_term, was_said }
 
@@ -14,6 +14,7 @@ part safety/marks
 part safety/pledges
 part safety/tallies
 part safety/commits
+part safety/receipts
 part safety/ensemble
 
 // No term ever has two leaders.
@@ -33,6 +34,55 @@ pub proof fn leaders_are_unique(ensemble: Ensemble, i: Size, j: Size) {
       b.id,
     )
   }
+}
+
+// Rules 1 and 2, from the moment of the acknowledgment on. A write that was acknowledged from cards
+// is on three. Any other has been held by four nodes, and each of them has it unless it's
+// recovering.
+pub proof fn acknowledged_writes_have_copies(ensemble: Ensemble, receipt: Receipt) {
+  require ensemble.receipts.has(receipt)
+  claim if receipt.ack.basis == :cards {
+    ensemble.cards.count(card => receipt.is_in(card.log)) >= 3
+  }
+
+  claim if receipt.ack.basis == :memory {
+    ensemble.nodes.count(
+      node => ensemble.history.has_held(node.id, receipt)
+        and (receipt.is_in(node.log) or node.is_recovering())
+    ) >= 4
+  }
+
+  history = ensemble.history
+  receipt_is_chosen(history, receipt)
+  prove every id in 0..5 {
+    if history.has_pledged(history.end(), id, receipt.pledge()) {
+      ensemble.nodes[id].id == id
+        and history.has_held(id, receipt)
+        and (receipt.is_in(ensemble.nodes[id].log) or ensemble.nodes[id].is_recovering())
+        and (receipt.ack.basis == :memory or receipt.is_in(ensemble.cards[id].log))
+    }
+  } by {
+    unfold history.at(history.end(), id)
+    pledger_has_write(history, id, receipt)
+  }
+
+  // This only makes the count quicker to prove.
+  prove ensemble.cards.count(card => receipt.is_in(card.log))
+    == range_list(0, 5).count(id => receipt.is_in(ensemble.cards[id].log))
+}
+
+// Rule 3. The cluster never carries on without an acknowledged write: no node without it can be the
+// leader of that term or a later one, or commit as far as its place in the log.
+pub proof fn acknowledged_writes_last(ensemble: Ensemble, id: NodeId, receipt: Receipt) {
+  require ensemble.receipts.has(receipt)
+
+  spec node = ensemble.nodes[id]
+  claim if node.is_leader() and node.header.term >= receipt.term { receipt.is_in(node.log) }
+  claim if node.committed > receipt.ack.index { receipt.is_in(node.log) }
+
+  unfold ensemble.history.at(ensemble.history.end(), id)
+  leader_has_write(ensemble.history, id, receipt)
+  commit_has_write(ensemble.history, id, receipt)
 }
 
 // Rule 4. Nodes never disagree about what has been committed, even at different times.

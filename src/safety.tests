@@ -29,6 +29,7 @@ test "an ensemble elects a leader, commits from memory, and recovers from a cras
   driver.ensemble.step(0, driver.now, [:write(7)])
   driver.run(50ms)
   expect driver.ensemble.nodes.all(node => node.committed == 2)
+  expect driver.ensemble.receipts.map(receipt => receipt.ack.basis) == [:memory]
   expect driver.ensemble.cards.all(card => card.log.size == 1)
 
   for id in 0..3 { driver.ensemble.restart(id, driver.now, :flush_in_trouble) }

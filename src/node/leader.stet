@@ -67,7 +67,9 @@ fn Node.commit(edit self) -> List<Ack> {
   proved require @state().is_flushed()
   claim quiet_move(old @state(), @state()).is_lawful()
   claim @is_recovering() == old @is_recovering() and @contact() == old @contact()
-  claim every ack in result { is_backed(ack, @confirmations(), @log) }
+  claim every ack in result {
+    is_backed(ack, @confirmations(), @log) and @state().may_acknowledge(ack)
+  }
 
   var acks = List<Ack>()
   mode = @mode()

@@ -3,11 +3,19 @@
 // nodes' code.
 part of safety
 
+// An acknowledgment, and the term of the leader that gave it.
+pub data Receipt { ack: Ack, term: Term }
+
+pub spec fn Receipt.is_in(self, log: [Entry]) -> Bool {
+  log.get(@ack.index) == Entry { term: @term, write: @ack.write }
+}
+
 pub type Ensemble {
   pub readonly nodes: List<Node>,
   pub readonly cards: List<Card>,
   pub readonly sent: List<Message> = [],
   pub readonly past: List<Node> = [],  // Each node as it was after each of its steps.
+  pub readonly receipts: List<Receipt> = [],
   history: ProofOnly<History> = proof_only(History { moves: [] }),
 }
   claim @nodes.size == 5 and @cards.size == 5
@@ -18,6 +26,7 @@ pub type Ensemble {
   }
   claim every message in @sent { was_said(@history.moves, message) }
   claim every node in @past { was_reached(@history.moves, node.state()) }
+  claim every receipt in @receipts { @history.moves.any(move => gives(move.after, receipt)) }
 
 pub fn Ensemble.new(policy: Policy) -> Ensemble {
   Ensemble {
@@ -39,6 +48,8 @@ pub fn Ensemble.step(edit self, id: NodeId, now: Duration, inputs: [Input]) {
   if output.flush is some(flush) { @cards[id].apply(flush) }
   @sent.extend(output.messages)
   @past.push(@nodes[id])
+  term = @nodes[id].header.term
+  @receipts.extend(output.acks.map(ack => Receipt { ack, term }))
   proof history_grows(@history.moves, Trail { from, moves: output.moves })
   @history = proof_only(History { moves: @history.moves + output.moves })
 }

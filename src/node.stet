@@ -48,6 +48,8 @@ pub type Node {
   // The mark stays until recovery is over, so another power cut doesn't make the node forget it.
   claim if @role is :recovering(recovery) { @header.mark == recovery.mark }
   claim @header.mark is none or @role is :recovering(_) | :follower(_) | :leader(_)
+  // A follower that the leader knows is gone counts only for what's on its card.
+  claim if @role is :leader(leadership) { leadership.discounts_the_lost(@id) }
 
 pub type Input = message(Message) | write(WriteId)
 
@@ -119,6 +121,9 @@ pub fn Node.step(edit self, now: Duration, inputs: [Input]) -> Output {
   claim every message in result.messages { is_honest(message.body, @flushed) }
   claim every ack in result.acks { is_backed(ack, @confirmations(), @log) }
 
+  // It doesn't count on the memory of a follower that it hasn't heard from in the last 70 ms.
+  claim every ack in result.acks { @live_holders(now, ack.index) >= 4 or ack.basis == :cards }
+
   // It's in fast mode only while it hears from its leader, or as leader from three followers.
   claim if @mode() == :fast { is_in_touch(@contact(), now) }
 
@@ -166,6 +171,11 @@ fn Node.handle(edit self, now: Duration, input: Input) -> Message? {
   // Until it has recovered, it casts no vote and gives no reply.
   claim if old @is_recovering() {
     result is none and (@header.vote is none or @header.vote == old @header.vote)
+  }
+
+  // A question tells a leader that the asker has lost its memory.
+  claim if input is :message(message) and message.body is :ask(_) and message.term == @header.term {
+    not is_healthy(@contact(), message.from)
   }
 
   claim if old @is_recovering() and not is_answer(input) { @is_recovering() }
@@ -226,6 +236,7 @@ fn Node.set_mode(edit self, mode: Mode, leader: NodeId) {
 // Every role starts in careful mode.
 fn Node.take_role(edit self, now: Duration, take role: Role) {
   require role is not :recovering(_)
+  proved require if role is :leader(leadership) { leadership.discounts_the_lost(@id) }
 
   @header.mark = none
   @role = role
@@ -237,6 +248,7 @@ fn Node.watch_clock(edit self, now: Duration) {
   claim quiet_move(old @state(), @state()).is_lawful()
   claim @is_recovering() == old @is_recovering() and @card == old @card
   claim if @mode() == :fast { is_in_touch(@contact(), now) }
+  claim is_current(@contact(), now)
 
   @watch_leader(now)
   @watch_followers(now)

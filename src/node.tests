@@ -73,6 +73,15 @@ test "a log that's behind gets no support and no vote" {
   expect c.hear(0, 2, each(Body.canvass(start), Body.request_vote(start))).bodies() == []
 }
 
+test "a vote goes by the last term of a log, and then by its size" {
+  var c = bench(2, Card { header: Header { term: 2 }, log: [entry(1, 7), entry(2, 8)] })
+  (term, size, is_given) =
+    each((2, 1, false), (1, 3, false), (2, 2, true), (2, 3, true), (3, 1, true))
+  end = Position { term, size: Size(size) }
+  expect c.hear(0, 4, :canvass(end)).bodies().has(:support) == is_given
+  expect c.hear(0, 4, :request_vote(end)).bodies().has(:vote) == is_given
+}
+
 test "a leader gives way to a later term" {
   var a = new_leader()
   _ = a.hear(1, 2, :canvass(start))
@@ -278,4 +287,15 @@ test "a question tells the leader that the follower's memory is gone" {
   _ = a.step([:write(7)])
   expect a.hear(1, 1, :ask(question)).bodies().has(answer(a.node.log))
   expect a.node.mode() == :careful
+}
+
+test "a follower that's gone doesn't count as holding what it confirmed from memory" {
+  var a = fast_leader()
+  _ = a.step([:write(7)])
+  _ = a.hear(1, 1, in_memory(2))
+  if each(true, false) { _ = a.hear(1, 1, :ask(question)) }
+  a.lead([2, 3, 4], 600ms)
+  expect a.node.mode() == :fast
+  for from in 2..=3 { expect a.hear(from, 1, in_memory(2)).acks == [] }
+  expect a.hear(4, 1, in_memory(2)).acks == [Ack { write: 7, index: 1, basis: :memory }]
 }

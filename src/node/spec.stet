@@ -34,6 +34,33 @@ spec fn is_in_touch(contact: Contact, now: Duration) -> Bool {
   }
 }
 
+spec fn is_healthy(contact: Contact, follower: NodeId) -> Bool {
+  contact is :followers(times) and times[follower] is not none
+}
+
+// A leader has given up on every follower that has been silent for too long.
+spec fn is_current(contact: Contact, now: Duration) -> Bool {
+  contact is not :followers(times)
+    or every id in 0..5 { times[id] is not some(time) or now - time <= 70ms }
+}
+
+spec fn Leadership.discounts_the_lost(self, leader: NodeId) -> Bool {
+  every id in 0..5 {
+    id == leader or @heard_at[id] is not none or @confirmed[id].held <= @confirmed[id].flushed
+  }
+}
+
+// How many members have confirmed this entry, and either have it on a card or are known to be
+// alive.
+spec fn Node.live_holders(self, now: Duration, index: Size) -> Int {
+  :leader(leadership) = @role else return 0
+  range_list(0, 5).count(
+    id => leadership.confirmed[id].flushed > index
+      or (leadership.confirmed[id].held > index
+        and (id == @id or (leadership.heard_at[id] is some(time) and now - time <= 70ms)))
+  )
+}
+
 spec fn is_honest(body: Body, flushed: Size) -> Bool {
   if body is :accepted(confirmed) { confirmed.flushed <= flushed } else { true }
 }

@@ -122,10 +122,15 @@ pub fn Node.step(edit self, now: Duration, inputs: [Input]) -> Output {
   claim every ack in result.acks { is_backed(ack, @confirmations(), @log) }
 
   // It doesn't count on the memory of a follower that it hasn't heard from in the last 70 ms.
-  claim every ack in result.acks { @live_holders(now, ack.index) >= 4 or ack.basis == :cards }
+  claim every ack in result.acks { has_live_holders(ack, @id, @confirmations(), @contact()) }
+  claim is_current(@contact(), now)
 
   // It's in fast mode only while it hears from its leader, or as leader from three followers.
   claim if @mode() == :fast { is_in_touch(@contact(), now) }
+  claim is_explained(old @contact(), @contact(), inputs, now)
+
+  // A leader that loses any follower turns careful.
+  claim if @is_leader() and has_lost_one(old @contact(), @contact()) { @mode() == :careful }
 
   // A node that hasn't recovered only asks questions, and only an answer can end that.
   claim if @is_recovering() {
@@ -140,6 +145,8 @@ pub fn Node.step(edit self, now: Duration, inputs: [Input]) -> Output {
     invariant trail.from == old @state() and trail.leads_to(@state())
     invariant hear_only(trail.moves, inputs)
     invariant every message in messages { was_said(trail.moves, message) }
+    invariant is_explained(old @contact(), @contact(), inputs, now)
+    invariant if has_lost_one(old @contact(), @contact()) { @is_troubled(now) }
     invariant @card == old @card
     invariant every message in messages { message.body is not :accepted(_) }
     invariant if @is_recovering() { messages.is_empty() }
@@ -158,6 +165,7 @@ pub fn Node.step(edit self, now: Duration, inputs: [Input]) -> Output {
   spec trail = trail.then(quiet_move(trail.end(), @state()))
   acks = @commit()
   spec trail = trail.then(quiet_move(trail.end(), @state()))
+  proof holders_are_live(self, acks)
   news = @announce(now)
   spec trail = trail.then(Move { before: trail.end(), after: @state(), said: news })
   messages.append(news)
@@ -171,6 +179,16 @@ fn Node.handle(edit self, now: Duration, input: Input) -> Message? {
   // Until it has recovered, it casts no vote and gives no reply.
   claim if old @is_recovering() {
     result is none and (@header.vote is none or @header.vote == old @header.vote)
+  }
+
+  claim is_explained(old @contact(), @contact(), [input], now)
+  claim if old @is_troubled(now) or has_lost_one(old @contact(), @contact()) { @is_troubled(now) }
+
+  // A follower takes its mode from its leader.
+  claim if input is :message(message)
+      and message.body is :append(append)
+      and message.term == @header.term {
+    @is_recovering() or @mode() == append.mode
   }
 
   // A question tells a leader that the asker has lost its memory.
@@ -248,7 +266,10 @@ fn Node.watch_clock(edit self, now: Duration) {
   claim quiet_move(old @state(), @state()).is_lawful()
   claim @is_recovering() == old @is_recovering() and @card == old @card
   claim if @mode() == :fast { is_in_touch(@contact(), now) }
-  claim is_current(@contact(), now)
+  claim is_current(@contact(), now) and is_explained(old @contact(), @contact(), [], now)
+  claim if @is_leader() and (old @is_troubled(now) or has_lost_one(old @contact(), @contact())) {
+    @mode() == :careful
+  }
 
   @watch_leader(now)
   @watch_followers(now)

@@ -364,13 +364,23 @@ pub spec fn Trail.end(self) -> State {
   if @moves.size == 0 { @from } else { @moves[@moves.size - 1].after }
 }
 
-pub spec fn Trail.then(self, move: Move) -> Trail { Trail { from: @from, moves: @moves + [move] } }
+pub spec fn Trail.then(self, move: Move) -> Trail {
+  claim if @is_lawful() and move.is_lawful() and move.before == @end() { result.is_lawful() }
 
-pub spec fn Trail.leads_to(self, state: State) -> Bool {
-  @end() == state and every at, move in @moves {
+  longer = Trail { from: @from, moves: @moves + [move] }
+  unfold @is_lawful()
+  unfold longer.is_lawful()
+  longer
+}
+
+pub spec fn Trail.is_lawful(self) -> Bool {
+  opaque
+  every at, move in @moves {
     move.is_lawful() and move.before == if at == 0 { @from } else { @moves[at - 1].after }
   }
 }
+
+pub spec fn Trail.leads_to(self, state: State) -> Bool { @is_lawful() and @end() == state }
 
 pub spec fn was_said(moves: [Move], message: Message) -> Bool {
   any move in moves { move.said.has(message) }

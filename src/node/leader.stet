@@ -100,6 +100,7 @@ fn Node.send_appends(edit self, is_heartbeat: Bool) -> List<Message> {
       and message.term == @header.term
       and message.body is :append(append)
       and @state().may_send(append)
+      and append.mode == @mode()
   }
 
   var messages = List<Message>()

@@ -38,6 +38,36 @@ spec fn is_healthy(contact: Contact, follower: NodeId) -> Bool {
   contact is :followers(times) and times[follower] is not none
 }
 
+// It notes that it has heard from someone only when a heartbeat, or a reply to one, has just come.
+spec fn is_explained(before: Contact, after: Contact, inputs: [Input], now: Duration) -> Bool {
+  match after {
+    :nobody => true
+    :leader(time) => after == before or (time == now and inputs.any(input => is_heartbeat(input)))
+    :followers(times) => every id in 0..5 {
+      times[id] is none
+        or (before is :followers(earlier) and earlier[id] == times[id])
+        or (times[id] == now and inputs.any(input => is_reply_from(input, id)))
+    }
+  }
+}
+
+spec fn is_heartbeat(input: Input) -> Bool {
+  input is :message(message) and message.body is :append(_)
+}
+
+spec fn is_reply_from(input: Input, id: NodeId) -> Bool {
+  input is :message(message) and message.from == id and message.body is :accepted(_)
+}
+
+spec fn has_lost_one(before: Contact, after: Contact) -> Bool {
+  any id in 0..5 { is_healthy(before, id) and not is_healthy(after, id) }
+}
+
+// If it leads, it has seen trouble at this very moment.
+spec fn Node.is_troubled(self, now: Duration) -> Bool {
+  @role is not :leader(leadership) or leadership.trouble_at == now
+}
+
 // A leader has given up on every follower that has been silent for too long.
 spec fn is_current(contact: Contact, now: Duration) -> Bool {
   contact is not :followers(times)
@@ -50,15 +80,33 @@ spec fn Leadership.discounts_the_lost(self, leader: NodeId) -> Bool {
   }
 }
 
-// How many members have confirmed this entry, and either have it on a card or are known to be
-// alive.
-spec fn Node.live_holders(self, now: Duration, index: Size) -> Int {
-  :leader(leadership) = @role else return 0
-  range_list(0, 5).count(
-    id => leadership.confirmed[id].flushed > index
-      or (leadership.confirmed[id].held > index
-        and (id == @id or (leadership.heard_at[id] is some(time) and now - time <= 70ms)))
-  )
+// Each of a memory write's four holders is the leader, is healthy, or has the write on its card.
+spec fn has_live_holders(
+  ack: Ack,
+  leader: NodeId,
+  confirmations: [Confirmed; member_count]?,
+  contact: Contact,
+) -> Bool {
+  opaque
+  copies = confirmations else return false
+  ack.basis == :cards
+    or range_list(0, 5).count(
+      id => copies[id].flushed > ack.index
+        or (copies[id].held > ack.index and (id == leader or is_healthy(contact, id)))
+    ) >= 4
+}
+
+proof fn holders_are_live(node: Node, acks: [Ack]) {
+  require every ack in acks { is_backed(ack, node.confirmations(), node.log) }
+  claim every ack in acks {
+    has_live_holders(ack, node.id, node.confirmations(), node.contact())
+  } by {
+    unfold has_live_holders(ack, node.id, node.confirmations(), node.contact())
+    if node.confirmations() is some(copies) {
+      prove copies.count(each => each.held > ack.index)
+        == range_list(0, 5).count(id => copies[id].held > ack.index)
+    }
+  }
 }
 
 spec fn is_honest(body: Body, flushed: Size) -> Bool {

@@ -68,9 +68,7 @@ pub fn Ensemble.restart(edit self, id: NodeId, now: Duration, policy: Policy) {
 
 // A history can go on with any lawful trail of one node's.
 proof fn history_grows(moves: [Move], trail: Trail) {
-  require is_history(moves),
-    trail.leads_to(trail.end()),
-    trail.from == last_state(moves, trail.from.id)
+  require is_history(moves), trail.is_lawful(), trail.from == last_state(moves, trail.from.id)
   require every move in trail.moves {
     if move.heard is some(message) { message.to == trail.from.id and was_said(moves, message) }
   }

@@ -129,7 +129,8 @@ pub fn Node.step(edit self, now: Duration, inputs: [Input]) -> Output {
   claim if @mode() == :fast { is_in_touch(@contact(), now) }
   claim is_explained(old @contact(), @contact(), inputs, now)
 
-  // A leader that loses any follower turns careful.
+  // A leader turns careful when it loses any follower, and stays so if it's told always to flush.
+  claim if @is_leader() and @policy == :always_flush { @mode() == :careful }
   claim if @is_leader() and has_lost_one(old @contact(), @contact()) { @mode() == :careful }
 
   // A node that hasn't recovered only asks questions, and only an answer can end that.
@@ -267,6 +268,7 @@ fn Node.watch_clock(edit self, now: Duration) {
   claim @is_recovering() == old @is_recovering() and @card == old @card
   claim if @mode() == :fast { is_in_touch(@contact(), now) }
   claim is_current(@contact(), now) and is_explained(old @contact(), @contact(), [], now)
+  claim if @is_leader() and @policy == :always_flush { @mode() == :careful }
   claim if @is_leader() and (old @is_troubled(now) or has_lost_one(old @contact(), @contact())) {
     @mode() == :careful
   }

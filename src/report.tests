@@ -29,6 +29,21 @@ test "time spent stopped saves nothing" {
   expect summary(outcome_with(0, 0), outcome_with(0, 0)).contains("saved  none\n")
 }
 
+test "a node that recovers straight into fast mode changes mode, and a power cut doesn't" {
+  changes: List<Change> = [
+    :state(:careful, :fast),
+    :state(:fast, :off),
+    :state(:off, :recovering),
+    :state(:recovering, :fast),
+    :state(:fast, :careful),
+    :state(:recovering, :careful),
+  ]
+
+  var outcome = outcome_with(0, 0)
+  outcome.events = changes.map(change => Event { at: 1s, node: 0, change })
+  expect summary(outcome, outcome).contains("changes   2 to fast and 1 to careful,")
+}
+
 expect period(Outage { from: 2s, to: 3050ms }) == "2.000s to 3.050s (1050 ms)"
 expect period(Outage { from: 2s, to: none }) == "2.000s to the end"
 

@@ -1,5 +1,6 @@
 import random
 import ./members { name_of }
+import ./plan { Step }
 
 fn outcome_of(text: Str, seed: Int = 1) -> Outcome {
   run(plan.parse(text), Conditions { seed }, :flush_in_trouble)
@@ -22,6 +23,7 @@ test "a healthy cluster stops flushing once it's in fast mode" {
 test "a cluster that always flushes acknowledges nothing from memory, and keeps up" (rate: Rate) {
   outcome = run(plan.parse("1s end"), Conditions { rate }, :always_flush)
   expect outcome.score.from_memory == 0 and outcome.score.outages.size == 1
+  expect outcome.score.offered == rate
 }
 
 test "when any one node goes, everyone else flushes within 100 ms" {
@@ -65,6 +67,26 @@ test "cuts 100 ms apart lose nothing, whenever they start and whatever the load 
   }
 
   outcome = run(plan.parse("{text}{at} end"), conditions, :flush_in_trouble)
+  expect outcome.lost_writes == 0 and not outcome.stays_stopped
+}
+
+test "nor do they with restarts and splits between them" (conditions: Conditions) {
+  var rng = random.new(conditions.seed), at = 0s, steps = List<Step>()
+  for _ in 0..30 {
+    // A quiet spell lets the cluster back into fast mode.
+    pause = 1ms * if rng.chance(0.3) { rng.between(600, 1200) } else { 100 }
+    between: Action = match rng.below(6) {
+      0 => :isolate(rng.sample(everyone, rng.between(1, 2)))
+      1 => :reconnect
+      else => :restore(rng.sample(everyone, rng.between(0, 5)))
+    }
+
+    steps.push(Step { at: at + 1ms * rng.below(100), action: between })
+    at += pause
+    steps.push(Step { at, action: :cut(rng.sample(everyone, 1)) })
+  }
+
+  outcome = run(Plan { steps, end: at }, conditions, :flush_in_trouble)
   expect outcome.lost_writes == 0 and not outcome.stays_stopped
 }
 

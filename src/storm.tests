@@ -9,6 +9,10 @@ test "a storm's steps are in order, and keep to its limits" (
   storm = storm_plan(seed, 1s * seconds, at_once)
   expect (storm.steps.map(step => step.at) + [1s * seconds]).is_sorted()
   expect not storm.steps.any(step => step.action is :cut(nodes) and nodes.size > at_once)
+
+  // Cuts that came close together would get round that limit.
+  cuts = storm.steps.filter(step => step.action is :cut(_))
+  for at in 1..cuts.size { expect cuts[at].at - cuts[at - 1].at >= 100ms }
 }
 
 test "a cluster outlives any storm that takes at most three at once" (seed: Int) {

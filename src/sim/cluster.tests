@@ -157,6 +157,17 @@ test "the adversary reaches both kinds of commit, many terms, and clusters that 
   expect from_memory > 1000 and from_cards > 1000 and terms > 3000 and 50 < stopped < 400
 }
 
+test "the client is sent to the new leader, while the old one doesn't know that it's been replaced" {
+  var adversary = Adversary { rng: random.new(1) }
+  first: NodeId = each(0, 1)
+  second: NodeId = 1 - first
+  adversary.run([first, 2, 3], 100)
+  adversary.run(everyone, 100)  // The rest catch up, so that any of them could win.
+  adversary.run([second, 2, 3], 100)
+  expect adversary.cluster.machines.count(machine => machine.is_leading) == 2
+  expect adversary.cluster.leader() == second
+}
+
 // Honest nodes break no rule, so the tests above would pass if the referee were never told what
 // happens. These forge a message to make a node break one, and the referee has to notice.
 

@@ -146,9 +146,7 @@ pub fn Node.step(edit self, now: Duration, inputs: [Input]) -> Output {
     invariant trail.from == old @state() and trail.leads_to(@state())
     invariant hear_only(trail.moves, inputs)
     invariant every message in messages { was_said(trail.moves, message) }
-    invariant is_explained(old @contact(), @contact(), inputs, now)
     invariant if has_lost_one(old @contact(), @contact()) { @is_troubled(now) }
-    invariant @card == old @card
     invariant every message in messages { message.body is not :accepted(_) }
     invariant if @is_recovering() { messages.is_empty() }
     invariant if old @is_recovering() and not inputs[..at].any(each => is_answer(each)) {

@@ -75,6 +75,7 @@ pub spec fn keeps_up(log: [Entry], other: [Entry]) -> Bool {
   covers(log, last_term(other), other.size)
 }
 
+// The log has an entry of this term at this place.
 pub spec fn passes(log: [Entry], position: Position) -> Bool {
   position.size <= log.size and last_term(log[..position.size]) == position.term
 }

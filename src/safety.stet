@@ -1,4 +1,9 @@
-// The proof that the rules in src/rules.stet add up to a safe cluster.
+// The proof that the cluster is safe. The four claims in this file are its results, and they're
+// about an Ensemble, which is five real nodes under any schedule (safety/ensemble.stet). The
+// program never runs any of this.
+//
+// Each step of a node is proved to be a few moves that keep the rules in src/rules.stet. The parts
+// below go from those rules to the results, each building on the ones before it.
 import ./card { Card, FastMark, Header }
 import ./entries { Entry, Term }
 import ./members { NodeId, member_count }
@@ -41,34 +46,24 @@ pub proof fn leaders_are_unique(ensemble: Ensemble, i: Size, j: Size) {
 // recovering.
 pub proof fn acknowledged_writes_have_copies(ensemble: Ensemble, receipt: Receipt) {
   require ensemble.receipts.has(receipt)
-  claim if receipt.ack.basis == :cards {
-    ensemble.cards.count(card => receipt.is_in(card.log)) >= 3
-  }
-
-  claim if receipt.ack.basis == :memory {
-    ensemble.nodes.count(
-      node => ensemble.history.has_held(node.id, receipt)
-        and (receipt.is_in(node.log) or node.is_recovering())
-    ) >= 4
-  }
+  claim range_list(0, 5).count(id => ensemble.has_copy(id, receipt))
+    >= if receipt.ack.basis == :memory { 4 } else { 3 }
 
   history = ensemble.history
   receipt_is_chosen(history, receipt)
   prove every id in 0..5 {
-    if history.has_pledged(history.end(), id, receipt.pledge()) {
-      ensemble.nodes[id].id == id
-        and history.has_held(id, receipt)
-        and (receipt.is_in(ensemble.nodes[id].log) or ensemble.nodes[id].is_recovering())
-        and (receipt.ack.basis == :memory or receipt.is_in(ensemble.cards[id].log))
-    }
+    if history.has_pledged(history.end(), id, receipt.pledge()) { ensemble.has_copy(id, receipt) }
   } by {
-    unfold history.at(history.end(), id)
     pledger_has_write(history, id, receipt)
   }
+}
 
-  // This only makes the count quicker to prove.
-  prove ensemble.cards.count(card => receipt.is_in(card.log))
-    == range_list(0, 5).count(id => receipt.is_in(ensemble.cards[id].log))
+spec fn Ensemble.has_copy(self, id: NodeId, receipt: Receipt) -> Bool {
+  node = @nodes[id]
+  match receipt.ack.basis {
+    :cards => receipt.is_in(@cards[id].log)
+    :memory => @history.has_held(id, receipt) and (receipt.is_in(node.log) or node.is_recovering())
+  }
 }
 
 // Rule 3. The cluster never carries on without an acknowledged write: no node without it can be the
@@ -80,7 +75,6 @@ pub proof fn acknowledged_writes_last(ensemble: Ensemble, id: NodeId, receipt: R
   claim if node.is_leader() and node.header.term >= receipt.term { receipt.is_in(node.log) }
   claim if node.committed > receipt.ack.index { receipt.is_in(node.log) }
 
-  unfold ensemble.history.at(ensemble.history.end(), id)
   leader_has_write(ensemble.history, id, receipt)
   commit_has_write(ensemble.history, id, receipt)
 }

@@ -31,6 +31,7 @@ test "an ensemble elects a leader, commits from memory, and recovers from a cras
   expect driver.ensemble.nodes.all(node => node.committed == 2)
   expect driver.ensemble.receipts.map(receipt => receipt.ack.basis) == [:memory]
   expect driver.ensemble.cards.all(card => card.log.size == 1)
+  expect driver.ensemble.past.count(node => node.committed == 2) >= 5
 
   for id in 0..3 { driver.ensemble.restart(id, driver.now, :flush_in_trouble) }
   expect driver.ensemble.nodes.count(node => node.is_recovering()) == 3

@@ -52,9 +52,7 @@ proof fn later_leader_had_it(history: History, time: Int, id: NodeId, pledge: Pl
   recall(history, time - 1, id)
   move = history.moves[time - 1]
   before = history.at(time - 1, id)
-  if move.after.id == id {
-    prove move.stands_fairly() and move.edits_log_fairly() by { unfold move.is_lawful() }
-  }
+  if move.after.id == id { prove move.stands_fairly() and move.edits_log_fairly() }
 
   if before.is_leader() {
     later_leader_had_it(history, time - 1, id, pledge)
@@ -86,11 +84,8 @@ proof fn later_log_has_it(history: History, log: [Entry], pledge: Pledge) {
   spec rest = log[..log.size - 1]
   claim log.size > 0 and history.is_genuine(rest) and pledge.is_in(rest)
 
-  unfold history.is_genuine(log)
   if history.written_at(log) is some(time) {
     id = history.moves[time].after.id
-    recall(history, time, id)
-    leaders_log_ends_in_its_term(history, time + 1, id)
     later_leader_had_it(history, time + 1, id, pledge)
   }
 }
@@ -106,7 +101,7 @@ proof fn chosen_entries_match(history: History, a: [Entry], b: [Entry], pledge: 
     later_log_has_it(history, a, pledge)
     chosen_entries_match(history, a[..a.size - 1], b, pledge)
   } else if last_term(b) > pledge.term {
-    later_log_has_it(history, b, pledge)
+    later_log_has_it(history, b, pledge)  // The same, for the other log.
     chosen_entries_match(history, a, b[..b.size - 1], pledge)
   } else if a.size <= b.size {
     logs_match(history, a, b)
@@ -151,12 +146,10 @@ proof fn commit_is_chosen(history: History, time: Int, id: NodeId) {
   }
 
   if time == 0 or now.committed == 0 { return }
-  unfold history.grounds(time, id)
   commit_is_chosen(history, time - 1, id)
   recall(history, time - 1, id)
   move = history.moves[time - 1]
   if move.after.id != id { return }
-  prove move.edits_log_fairly() and move.commits_fairly() by { unfold move.is_lawful() }
   if now.committed == move.before.committed {
     log_moves_forward(history, time - 1)
   } else if move.heard is some(message)
@@ -198,9 +191,9 @@ proof fn states_agree(history: History, time: Int, id: NodeId, other_time: Int, 
   claim a.committed <= a.log.size and b.committed <= b.log.size and a.log[..both] == b.log[..both]
 
   logs_are_genuine(history, time, id)
-  logs_are_genuine(history, other_time, other)
+  logs_are_genuine(history, other_time, other)  // Each step is taken for both nodes.
   commit_is_chosen(history, time, id)
-  commit_is_chosen(history, other_time, other)
+  commit_is_chosen(history, other_time, other)  // Likewise.
   in_a = history.grounds(time, id)
   in_b = history.grounds(other_time, other)
   if a.committed > 0 { chosen_entries_match(history, a.log, a.log, in_a) }

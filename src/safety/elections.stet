@@ -16,11 +16,7 @@ proof fn time_goes_forward(history: History, early: Int, late: Int, id: NodeId) 
       and (not now.is_leader() or was.is_candidate() or was.is_leader())
   }
 
-  if early < late {
-    time_goes_forward(history, early, late - 1, id)
-    recall(history, late - 1, id)
-    unfold history.moves[late - 1].is_lawful()
-  }
+  if early < late { time_goes_forward(history, early, late - 1, id) }
 }
 
 // The voter is fit to vote, has voted for the candidate, and has a log that isn't ahead of its.
@@ -47,7 +43,6 @@ proof fn vote_is_real(history: History, time: Int, voter: NodeId) {
   claim history.has_backed(time, voter, move.before)
 
   id = move.after.id
-  recall(history, time, id)
   if move.before.backers[voter] {
     backer_is_real(history, time, id, voter)
   } else if move.heard is some(vote) {
@@ -56,7 +51,6 @@ proof fn vote_is_real(history: History, time: Int, voter: NodeId) {
     if history.moves[cast].heard is some(request) {
       trace_back(history, cast, request)
       time_goes_forward(history, history.said_at(cast, request) + 1, time, id)
-      prove backs(history.at(cast + 1, voter), move.before)
     }
   }
 }
@@ -72,15 +66,11 @@ proof fn backer_is_real(history: History, time: Int, id: NodeId, voter: NodeId) 
   claim history.has_backed(time, voter, candidate)
 
   if time > 0 {
-    recall(history, time - 1, id)
     move = history.moves[time - 1]
-    unfold move.is_lawful()
     if move.after.id != id {
       backer_is_real(history, time - 1, id, voter)
     } else if move.is_in_one_term() {
       vote_is_real(history, time - 1, voter)
-    } else {
-      prove backs(history.at(time, voter), candidate)
     }
   }
 }

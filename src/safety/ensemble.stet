@@ -61,7 +61,7 @@ pub fn Ensemble.restart(edit self, id: NodeId, now: Duration, policy: Policy) {
   spec from = @nodes[id].state()
   @nodes[id] = Node.boot(id, @cards[id], policy, now)
   spec move = Move { before: from, after: @nodes[id].state(), is_restart: true }
-  prove move.is_lawful() by { unfold move.is_lawful() }
+  prove move.is_lawful()
   proof history_grows(@history.moves, Trail { from, moves: [move] })
   @history = proof_only(History { moves: @history.moves + [move] })
 }
@@ -84,26 +84,5 @@ proof fn history_grows(moves: [Move], trail: Trail) {
   if trail.moves.last() is some(move) {
     rest = trail.moves[..trail.moves.size - 1]
     history_grows(moves, Trail { from: trail.from, moves: rest })
-    unfold move.is_lawful()
-    prove can_follow(moves + rest, move)
-    prove longer == moves + rest + [move]
-    one_more_move(moves + rest, move)
-  } else {
-    prove longer == moves
   }
-}
-
-proof fn one_more_move(moves: [Move], move: Move) {
-  require is_history(moves), can_follow(moves, move)
-
-  spec longer = moves + [move]
-  claim is_history(longer)
-  claim every id in 0..5 {
-    last_state(longer, id) == if id == move.after.id { move.after } else { last_state(moves, id) }
-  }
-
-  unfold is_history(moves)
-  unfold is_history(longer)
-  prove every time in 0..=moves.size { longer[..time] == moves[..time] }
-  prove longer[..moves.size] == moves
 }

@@ -72,12 +72,6 @@ proof fn recall(history: History, time: Int, id: NodeId) {
   } else {
     history.at(time + 1, id) == history.at(time, id)
   }
-
-  unfold is_history(history.moves)
-  unfold history.at(time, id)
-  unfold history.at(time + 1, id)
-  prove can_follow(history.moves[..time], move)
-  prove history.moves[..time + 1][..time] == history.moves[..time]
 }
 
 // A message that's heard was said by an earlier move, which kept the rules.
@@ -88,13 +82,6 @@ proof fn trace_back(history: History, time: Int, message: Message) {
   claim 0 <= sent < time and message.to == history.moves[time].after.id
   claim history.moves[sent].is_lawful() and history.moves[sent].may_say(message)
   claim history.moves[sent].after == history.at(sent + 1, message.from)
-
-  unfold is_history(history.moves)
-  unfold history.said_at(time, message)
-  prove can_follow(history.moves[..time], history.moves[time])
-  prove 0 <= sent < time and history.moves[sent].said.has(message)
-  recall(history, sent, history.moves[sent].after.id)
-  unfold history.moves[sent].is_lawful()
 }
 
 spec fn was_reached(moves: [Move], state: State) -> Bool {

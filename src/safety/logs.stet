@@ -10,8 +10,6 @@ proof fn leaders_log_ends_in_its_term(history: History, time: Int, id: NodeId) {
 
   claim last_term(leader.log) == leader.term() and leader.term() > 0
 
-  recall(history, time - 1, id)
-  unfold history.moves[time - 1].is_lawful()
   time_goes_forward(history, 0, time, id)
   if history.at(time - 1, id).is_leader() { leaders_log_ends_in_its_term(history, time - 1, id) }
 }
@@ -27,8 +25,6 @@ proof fn leader_only_adds(history: History, early: Int, late: Int, id: NodeId) {
   claim was.log.is_prefix_of(now.log)
 
   if early < late {
-    recall(history, late - 1, id)
-    unfold history.moves[late - 1].is_lawful()
     time_goes_forward(history, early, late - 1, id)
     leader_only_adds(history, early, late - 1, id)
   }
@@ -60,13 +56,7 @@ proof fn prefix_is_genuine(history: History, log: [Entry], size: Int) {
   decreases log.size
   claim history.is_genuine(log[..size]) and last_term(log[..size]) <= last_term(log)
 
-  if size < log.size {
-    unfold history.is_genuine(log)
-    prefix_is_genuine(history, log[..log.size - 1], size)
-    prove log[..log.size - 1][..size] == log[..size]
-  } else {
-    prove log[..size] == log
-  }
+  if size < log.size { prefix_is_genuine(history, log[..log.size - 1], size) }
 }
 
 // Of two logs that end in the same term, one starts with the other.
@@ -75,17 +65,12 @@ proof fn logs_match(history: History, short: [Entry], long: [Entry]) {
   require last_term(short) == last_term(long), short.size <= long.size
   claim short.is_prefix_of(long)
 
-  unfold history.is_genuine(short)
-  unfold history.is_genuine(long)
   if short.size > 0
       and history.written_at(short) is some(x)
       and history.written_at(long) is some(y) {
     a = history.moves[x].after.id
     b = history.moves[y].after.id
-    recall(history, x, a)
-    recall(history, y, b)
     leaders_log_ends_in_its_term(history, x + 1, a)
-    leaders_log_ends_in_its_term(history, y + 1, b)
     one_leader_per_term(history, x + 1, a, y + 1, b)
     leader_only_adds(history, min(x, y) + 1, max(x, y) + 1, a)
   }
@@ -119,9 +104,7 @@ proof fn append_brings_leaders_log(history: History, time: Int, message: Message
   trace_back(history, time, message)
   shared = append.after.size
   prefix_is_genuine(history, move.before.log, shared)
-  prefix_is_genuine(history, leader.log, shared)
   logs_match(history, move.before.log[..shared], leader.log[..shared])
-  prove move.before.log[..shared] + append.entries == leader.log
 }
 
 proof fn logs_are_genuine(history: History, time: Int, id: NodeId) {
@@ -131,32 +114,20 @@ proof fn logs_are_genuine(history: History, time: Int, id: NodeId) {
   spec now = history.at(time, id)
   claim history.has_genuine_logs(now)
 
-  if time == 0 {
-    unfold history.is_genuine(now.log)
-    return
-  }
-
+  if time == 0 { return }
   logs_are_genuine(history, time - 1, id)
   recall(history, time - 1, id)
   move = history.moves[time - 1]
   if move.after.id != id { return }
-  prove move.keeps_its_word() and move.edits_log_fairly() and move.saves_fairly() by {
-    unfold move.is_lawful()
-  }
-
   if move.is_restart or now.log == move.before.log { return }
-  if now.is_leader() {
-    prove now.log[..now.log.size - 1] == move.before.log
-    prove history.written_at(now.log) is not none
-    unfold history.is_genuine(now.log)
-  } else if move.heard is some(message) {
+
+  // A leader's own log is genuine by definition. Any other new log is its sender's.
+  if not now.is_leader() and move.heard is some(message) {
     trace_back(history, time - 1, message)
     logs_are_genuine(history, history.said_at(time - 1, message) + 1, message.from)
     if move.taken_append() is some(append) {
       append_brings_leaders_log(history, time - 1, message, append)
     }
-
-    prove now.log == history.sender(time - 1, message).log
   }
 }
 
@@ -173,10 +144,8 @@ proof fn append_moves_forward(history: History, time: Int, message: Message, app
 
   sent = history.said_at(time, message) + 1
   recall(history, time, move.after.id)
-  prove move.keeps_its_word() by { unfold move.is_lawful() }
   trace_back(history, time, message)
   logs_are_genuine(history, time, move.after.id)
-  logs_are_genuine(history, sent, message.from)
   leaders_log_ends_in_its_term(history, sent, message.from)
   append_brings_leaders_log(history, time, message, append)
   if leader.log.is_prefix_of(move.before.log) {
@@ -193,8 +162,6 @@ proof fn log_moves_forward(history: History, time: Int) {
   spec move = history.moves[time]
   claim move.is_restart or keeps_up(move.after.log, move.before.log)
 
-  recall(history, time, move.after.id)
-  prove move.keeps_its_word() and move.edits_log_fairly() by { unfold move.is_lawful() }
   logs_are_genuine(history, time, move.after.id)
   if move.heard is some(message) and move.taken_append() is some(append) {
     append_moves_forward(history, time, message, append)

@@ -22,7 +22,6 @@ proof fn mark_is_true(history: History, time: Int, id: NodeId) {
   recall(history, time - 1, id)
   move = history.moves[time - 1]
   if move.after.id != id { return }
-  prove move.keeps_its_word() and move.marks_fairly() by { unfold move.is_lawful() }
   if move.heard is some(message) { trace_back(history, time - 1, message) }
 }
 
@@ -40,11 +39,6 @@ proof fn recoveries_are_numbered(history: History, early: Int, late: Int, id: No
 
   if early == late { return }
   recoveries_are_numbered(history, early, late - 1, id)
-  recall(history, late - 1, id)
-  move = history.moves[late - 1]
-  if move.after.id == id {
-    prove move.recovers_fairly() by { unfold move.is_lawful() }
-  }
 }
 
 // An answer that counts was given after every time at which the asker wasn't recovering.
@@ -60,7 +54,6 @@ proof fn answer_is_fresh(history: History, early: Int, time: Int, message: Messa
 
   id = move.after.id
   answered = history.said_at(time, message)
-  recall(history, time, id)
   trace_back(history, time, message)
   recoveries_are_numbered(history, early, time, id)
   if history.moves[answered].heard is some(question) {
@@ -96,8 +89,7 @@ proof fn witness_is_real(history: History, time: Int, peer: NodeId, mark: FastMa
   if move.before.backers[peer] {
     kept_witness_is_real(history, time, move.after.id, peer, mark)
   } else if move.heard is some(answer) {
-    trace_back(history, time, answer)
-    prove witnesses(history.sender(time, answer), mark, move.after.log)
+    trace_back(history, time, answer)  // A new witness has just answered.
   }
 }
 
@@ -117,15 +109,10 @@ proof fn kept_witness_is_real(
 
   claim history.has_witnessed(time, peer, mark, now.log)
 
-  recall(history, time - 1, id)
   move = history.moves[time - 1]
   if move.after.id != id {
     kept_witness_is_real(history, time - 1, id, peer, mark)
   } else {
-    prove move.edits_log_fairly() and move.marks_fairly() and move.recovers_fairly() by {
-      unfold move.is_lawful()
-    }
-
     witness_is_real(history, time - 1, peer, mark)
   }
 }

@@ -77,11 +77,9 @@ proof fn pledge_is_kept(history: History, time: Int, id: NodeId, pledge: Pledge)
   move = history.moves[time - 1]
   if move.after.id != id { return }
   prove move.edits_log_fairly()
-      and move.saves_fairly()
-      and move.marks_fairly()
-      and move.recovers_fairly() by {
-    unfold move.is_lawful()
-  }
+    and move.saves_fairly()
+    and move.marks_fairly()
+    and move.recovers_fairly()
 
   log_moves_forward(history, time - 1)
   if move.is_restart or move.after.is_recovering() or pledge.is_in(move.before.log) { return }
@@ -111,7 +109,6 @@ proof fn leader_restores(history: History, time: Int, mark: FastMark, pledge: Pl
 
   id = move.after.id
   made = history.pledged_at(time, id, pledge)
-  recall(history, time, id)
   mark_is_true(history, time, id)
   leader_pledged_first(history, made, mark.leader, pledge)
   if move.heard is some(answer) {
@@ -133,7 +130,6 @@ proof fn leader_pledged_first(history: History, time: Int, leader: NodeId, pledg
     at => history.at(at, leader).is_leader() and history.at(at, leader).term() == pledge.term
   ) else 0
   id = history.moves[offered].after.id
-  recall(history, offered, id)
   one_leader_per_term(history, offered + 1, id, led, leader)
   prove history.pledges(offered + 1, leader, pledge)
 }

@@ -34,7 +34,6 @@ proof fn receipt_is_chosen(history: History, receipt: Receipt) {
 
   given = history.given_at(receipt)
   leader = history.moves[given].after
-  recall(history, given, leader.id)
   copies_are_real(history, given + 1, leader.id, receipt.pledge())
 }
 
@@ -44,7 +43,6 @@ proof fn covering_log_has_write(history: History, log: [Entry], receipt: Receipt
 
   given = history.given_at(receipt)
   leader = history.moves[given].after
-  recall(history, given, leader.id)
   copies_are_real(history, given + 1, leader.id, receipt.pledge())
   logs_are_genuine(history, given + 1, leader.id)
   if receipt.pledge().is_in(log) {
@@ -61,13 +59,12 @@ proof fn pledger_has_write(history: History, id: NodeId, receipt: Receipt) {
   claim receipt.ack.basis == :memory or receipt.is_in(now.card.log)
 
   made = history.pledged_at(history.end(), id, receipt.pledge())
-  logs_are_genuine(history, made, id)
   covering_log_has_write(history, history.at(made, id).log, receipt)
   receipt_is_chosen(history, receipt)
   pledge_is_kept(history, history.end(), id, receipt.pledge())
   logs_are_genuine(history, history.end(), id)
-  covering_log_has_write(history, now.log, receipt)
-  covering_log_has_write(history, now.card.log, receipt)
+  covering_log_has_write(history, now.log, receipt)       // A kept pledge has the write itself,
+  covering_log_has_write(history, now.card.log, receipt)  // in memory or on the card.
 }
 
 proof fn leader_has_write(history: History, id: NodeId, receipt: Receipt) {
@@ -83,7 +80,6 @@ proof fn leader_has_write(history: History, id: NodeId, receipt: Receipt) {
   if now.term() == receipt.term {
     given = history.given_at(receipt)
     giver = history.moves[given].after.id
-    recall(history, given, giver)
     one_leader_per_term(history, given + 1, giver, history.end(), id)
     leader_only_adds(history, given + 1, history.end(), id)
   }
@@ -98,10 +94,8 @@ proof fn commit_has_write(history: History, id: NodeId, receipt: Receipt) {
   if now.committed <= receipt.ack.index { return }
   given = history.given_at(receipt)
   leader = history.moves[given].after
-  recall(history, given, leader.id)
   copies_are_real(history, given + 1, leader.id, receipt.pledge())
   logs_are_genuine(history, given + 1, leader.id)
-  logs_are_genuine(history, history.end(), id)
   commit_is_chosen(history, history.end(), id)
   logs_agree(history, now.log, history.grounds(history.end(), id), leader.log, receipt.pledge())
 }

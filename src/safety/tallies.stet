@@ -22,14 +22,12 @@ proof fn match_is_true(history: History, time: Int, id: NodeId) {
   recall(history, time - 1, id)
   move = history.moves[time - 1]
   if move.after.id != id { return }
-  prove move.matches_fairly() by { unfold move.is_lawful() }
   log_moves_forward(history, time - 1)
   if move.heard is some(message) and move.taken_append() is some(append) {
     sent = history.said_at(time - 1, message)
     trace_back(history, time - 1, message)
     append_moves_forward(history, time - 1, message, append)
     leaders_log_ends_in_its_term(history, sent + 1, message.from)
-    prove offers(history.moves[sent].after, now.term(), append.after.size + append.entries.size)
   }
 }
 
@@ -83,7 +81,6 @@ proof fn confirmation_is_true(history: History, time: Int, id: NodeId, confirmed
   logs_match(history, leader.log, now.log)
   prove now.card.log[..now.matched] == leader.log
   prefix_is_genuine(history, now.card.log, now.matched)
-  prove history.pledges(time, id, Pledge { term: now.term(), size: now.matched, basis: :cards })
 }
 
 // A leader's card isn't marked for its term until it has that term's first entry. That's why the
@@ -102,16 +99,6 @@ proof fn leaders_card_is_current(history: History, time: Int, id: NodeId) {
 
   if time == 0 { return }
   leaders_card_is_current(history, time - 1, id)
-  recall(history, time - 1, id)
-  move = history.moves[time - 1]
-  if move.after.id != id { return }
-  prove move.keeps_its_word()
-      and move.stands_fairly()
-      and move.saves_fairly()
-      and move.marks_fairly() by {
-    unfold move.is_lawful()
-  }
-
   mark_is_true(history, time, id)
   if now.is_leader() { leaders_log_ends_in_its_term(history, time, id) }
 }
@@ -126,24 +113,9 @@ proof fn own_count_is_true(history: History, time: Int) {
   claim history.is_true(time + 1, leader.id, leader.term(), leader.tally[leader.id])
 
   id = leader.id
-  own = leader.tally[id]
-  recall(history, time, id)
   leaders_log_ends_in_its_term(history, time + 1, id)
   flush_makes_pledge(history, time + 1, id, leader.log.size)
   leaders_card_is_current(history, time + 1, id)
-  mark_is_true(history, time + 1, id)
-  logs_are_genuine(history, time + 1, id)
-  prove history.pledges(time + 1, id, Pledge {
-    term: leader.term(),
-    size: own.held,
-    basis: :memory,
-  })
-
-  prove history.pledges(time + 1, id, Pledge {
-    term: leader.term(),
-    size: own.flushed,
-    basis: :cards,
-  })
 }
 
 // A pledge implies any that's for fewer entries, or only in memory.
@@ -152,10 +124,6 @@ proof fn pledge_implies(history: History, time: Int, id: NodeId, made: Pledge, l
     less.size <= made.size,
     less.basis == :memory or made.basis == :cards
   claim if history.has_pledged(time, id, made) { history.has_pledged(time, id, less) }
-
-  if history.has_pledged(time, id, made) {
-    prove history.pledges(history.pledged_at(time, id, made), id, less)
-  }
 }
 
 proof fn tally_is_true(history: History, time: Int, leader: NodeId, id: NodeId) {
@@ -172,7 +140,6 @@ proof fn tally_is_true(history: History, time: Int, leader: NodeId, id: NodeId) 
   move = history.moves[time - 1]
   if history.at(time - 1, leader).is_leader() { tally_is_true(history, time - 1, leader, id) }
   if move.after.id != leader { return }
-  prove move.stands_fairly() and move.tallies_fairly() by { unfold move.is_lawful() }
   if move.counts_itself(id) {
     own_count_is_true(history, time - 1)
     return
@@ -183,11 +150,9 @@ proof fn tally_is_true(history: History, time: Int, leader: NodeId, id: NodeId) 
   if move.heard is some(message) and move.confirmation_from(id) is not none {
     sent = history.said_at(time - 1, message)
     trace_back(history, time - 1, message)
-    recall(history, sent, id)
     confirmation_is_true(history, sent, id, told)
   }
 
-  prove history.is_true(time, id, now.term(), known) and history.is_true(time, id, now.term(), told)
   counts_combine(history, time, id, now.term(), known, told, now.tally[id])
 }
 
@@ -204,10 +169,4 @@ proof fn counts_combine(
   require count.held <= max(max(known.held, known.flushed), told.held)
   require count.flushed <= max(known.flushed, told.flushed)
   claim history.is_true(time, id, term, count)
-
-  on_card = Pledge { term, size: max(known.flushed, told.flushed), basis: :cards }
-  in_memory = Pledge { term, size: max(known.held, told.held), basis: :memory }
-  pledge_implies(history, time, id, on_card, Pledge { term, size: count.flushed, basis: :cards })
-  source = if count.held <= in_memory.size { in_memory } else { on_card }
-  pledge_implies(history, time, id, source, Pledge { term, size: count.held, basis: :memory })
 }

@@ -6,7 +6,8 @@
   everyone flush, and the cluster returns to fast mode once four or five have been steady for 500 ms.
 - **What does "holds it" mean if a node loses power just after it confirms a write?** No leader can
   know that in time. So a node counts from when its confirmation arrives until the leader finds out
-  that it's gone. Recovery is designed so that this is safe.
+  that it's gone. A confirmation that was delayed until after that counts again, for up to 70 ms.
+  Either way, the node can't vote until it has the write back.
 - **Should an operator be able to restart a cluster that has stopped for good?** The spec says that
   it stays stopped, so there is no override.
 
@@ -39,5 +40,5 @@
   "flushes saved", so that being stopped saves nothing.
 - Mode changes are counted for each node. A power cut isn't one.
 - "Stays stopped" means that no leader emerged when the simulator went on past the end of the plan for
-  5 s, with all power back and a perfect network.
+  5 s, with all power back and a perfect network. Lost writes are counted after that.
 - Cutting a node that's off, or restoring one that's on, does nothing. An `isolate` replaces the last.

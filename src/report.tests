@@ -1,3 +1,6 @@
+import ./plan
+import ./simulation { Conditions }
+
 fn outcome_with(acknowledged: Int, flushes: Int) -> Outcome {
   Outcome {
     end: 2s,
@@ -19,6 +22,22 @@ test "a change that several nodes make at once shares a line" {
     "   1.031s  . B . . .  flushed, careful mode",
     "   1.032s  . B . . .  flushed, careful mode",
   ]
+}
+
+fn timeline_of(text: Str) -> Text {
+  timeline(simulation.run(plan.parse(text), Conditions {}, :flush_in_trouble).events)
+}
+
+test "cuts that are 30 ms apart aren't shown as one" {
+  expect timeline_of("1s cut A\n1030ms cut B\n1040ms end").lines()[2..] == [
+    "   1.000s  A . . . .  power cut in fast mode",
+    "   1.030s  . B . . .  power cut in fast mode",
+  ]
+}
+
+test "followers aren't shown as having flushed when only the leader has" {
+  expect timeline_of("1s cut E\n1100ms end").lines().last()
+    == "   1.065s  A B C D .  flushed, careful mode (the last at 1.078s)"
 }
 
 test "time spent stopped saves nothing" {

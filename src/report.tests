@@ -1,3 +1,4 @@
+import time
 import ./plan
 import ./simulation { Conditions }
 
@@ -38,6 +39,57 @@ test "cuts that are 30 ms apart aren't shown as one" {
 test "followers aren't shown as having flushed when only the leader has" {
   expect timeline_of("1s cut E\n1100ms end").lines().last()
     == "   1.065s  A B C D .  flushed, careful mode (the last at 1.078s)"
+}
+
+// What a reader takes from a line: these nodes did this, between these times.
+data Reading { first: Duration, last: Duration, names: List<Text>, what: Text }
+
+fn time_in(text: Str) -> Duration { time.parse_duration(text.trim()) else panic("it's a time") }
+
+fn read_line(line: Str) -> Reading {
+  (what, last) = line[22..].cut_text(" (the last at ")
+  Reading {
+    first: time_in(line[..9]),
+    last: time_in(last?.trim_suffix(")") else line[..9]),
+    names: line[11..20].words().filter(word => word != ".").map(word => "{word}"),
+    what,
+  }
+}
+
+// The changes that a plan makes, and then two that the nodes make.
+const planned: List<Change> = [
+  :state(:fast, :off),
+  :state(:off, :recovering),
+  :isolated,
+  :reconnected,
+]
+
+const some_changes = planned + [Change.state(:fast, :careful), Change.state(:recovering, :careful)]
+
+test "the timeline shows each event once, when it happened, and a plan's steps to the millisecond" (
+  bursts: List<(u8, List<(u8, NodeId)>)>,
+) {
+  var events = List<Event>(), at = 0s
+  for (kind, gaps) in bursts {
+    for (gap, node) in gaps {
+      at += 1ms * (gap % 40)
+      events.push(Event { at, node, change: some_changes[Int(kind) % some_changes.size] })
+    }
+  }
+
+  var shown = 0
+  for line in timeline(events).lines() {
+    reading = read_line(line)
+    for event in events[shown..shown + reading.names.size] {
+      expect reading.names.has(name_of(event.node)) and reading.what == describe(event.change)
+      expect reading.first <= event.at <= reading.last
+      if planned.has(event.change) { expect reading.first == reading.last }
+    }
+
+    shown += reading.names.size
+  }
+
+  expect shown == events.size
 }
 
 test "time spent stopped saves nothing" {

@@ -38,6 +38,8 @@
   first election is one, and a low `--rate` makes the periods coarse.
 - If always flushing acknowledges more writes, only a matching share of its flushes counts toward
   "flushes saved", so that being stopped saves nothing.
+- In the timeline, nodes that make the same change within 30 ms share a line, which gives the times
+  of the first and the last. Cuts, restores and splits share one only at the same millisecond.
 - Mode changes are counted for each node. A power cut isn't one.
 - "Stays stopped" means that no leader emerged when the simulator went on past the end of the plan for
   5 s, with all power back and a perfect network. Lost writes are counted after that.

@@ -18,28 +18,41 @@ pub fn render(outcome: Outcome, baseline: Outcome) -> Text {
 
 fn seconds(time: Duration) -> Text { "{time.ms() / 1000}.{(time.ms() % 1000).zero_pad(3)}s" }
 
-// The same change on several nodes shares a line, if it's within this long of the first.
-const moment = 30ms
+// The same change on several nodes shares a line, if it's within this long of the first. What the
+// plan does gets no leeway, so that staggered cuts never look like one.
+table leeway(change: Change) -> Duration {
+  :state(_, :off) or :state(:off, _) => 0s
+  :isolated or :reconnected          => 0s
+  _                                  => 30ms
+}
 
-type Line { at: Duration, nodes: List<NodeId>, change: Change }
+type Line { first: Duration, last: Duration, nodes: List<NodeId>, change: Change }
 
 fn timeline(events: [Event]) -> Text {
   var lines = List<Line>()
   for event in events {
     if edit lines.last() is some(line)
         and line.change == event.change
-        and event.at - line.at <= moment
+        and event.at - line.first <= leeway(event.change)
         and not line.nodes.has(event.node) {
       line.nodes.push(event.node)
+      line.last = event.at
     } else {
-      lines.push(Line { at: event.at, nodes: [event.node], change: event.change })
+      lines.push(Line {
+        first: event.at,
+        last: event.at,
+        nodes: [event.node],
+        change: event.change,
+      })
     }
   }
 
   var text = ""
   for line in lines {
     names = everyone.map(id => if line.nodes.has(id) { name_of(id) } else { "." }).join(" ")
-    text.add("{seconds(line.at).pad_start(9)}  {names}  {describe(line.change)}\n")
+    text.add("{seconds(line.first).pad_start(9)}  {names}  {describe(line.change)}")
+    if line.last > line.first { text.add(" (the last at {seconds(line.last)})") }
+    text.add("\n")
   }
 
   text

@@ -19,7 +19,7 @@ test "a change that several nodes make at once shares a line" {
   events =
     [(1s, 3), (1030ms, 0), (1031ms, 1), (1032ms, 1)].map(((at, node)) => Event { at, node, change })
   expect timeline(events).lines() == [
-    "   1.000s  A . . D .  flushed, careful mode",
+    "   1.000s  A . . D .  flushed, careful mode (the last at 1.030s)",
     "   1.031s  . B . . .  flushed, careful mode",
     "   1.032s  . B . . .  flushed, careful mode",
   ]

@@ -1,9 +1,9 @@
    0.188s  A . . . .  elected leader
-   0.710s  A B C D E  fast mode
+   0.710s  A B C D E  fast mode (the last at 0.723s)
    1.000s  A . . . .  power cut in fast mode
-   1.062s  . B C D E  flushed, careful mode
+   1.062s  . B C D E  flushed, careful mode (the last at 1.064s)
    1.198s  . B . . .  elected leader
-   1.722s  . B C D E  fast mode
+   1.722s  . B C D E  fast mode (the last at 1.735s)
    2.000s  A . . . .  power on, can't vote until recovered
    2.034s  A . . . .  recovered
    2.045s  A . . . .  fast mode

@@ -141,3 +141,20 @@ test "the events say who was cut off, who stepped down and who came back" {
   expect events.map(event => (event.node, event.change))
     == [(0, :isolated), (0, :stepped_down), (0, :reconnected), (4, :isolated), (4, :reconnected)]
 }
+
+fn split_events(text: Str) -> List<(NodeId, Change)> {
+  outcome_of(text).events.filter_map(event => if event.change is :isolated | :reconnected {
+    (event.node, event.change)
+  } else {
+    none
+  })
+}
+
+test "nodes that are still on their own aren't said to be reconnected" {
+  expect split_events("0s isolate A B\n0s isolate C D E\n0s end")
+    == [(0, :isolated), (1, :isolated), (2, :isolated), (3, :isolated), (4, :isolated)]
+}
+
+test "isolating all five cuts nobody off" {
+  expect split_events("0s isolate all\n0s reconnect\n0s end") == []
+}

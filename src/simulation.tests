@@ -1,5 +1,6 @@
 import random
 import ./members { name_of }
+import ./messages { Message }
 import ./plan { Step }
 
 fn outcome_of(text: Str, seed: Int = 1) -> Outcome {
@@ -8,9 +9,9 @@ fn outcome_of(text: Str, seed: Int = 1) -> Outcome {
 
 fn Outcome.is_serving(self) -> Bool { @score.outages.all(outage => outage.to is not none) }
 
-fn names_in(mask: Int) -> Text {
-  everyone.filter(id => ((mask >> id) & 1) == 1).map(id => name_of(id)).join(" ")
-}
+fn nodes_in(mask: Int) -> List<NodeId> { everyone.filter(id => ((mask >> id) & 1) == 1) }
+
+fn names_in(mask: Int) -> Text { nodes_in(mask).map(id => name_of(id)).join(" ") }
 
 test "a healthy cluster stops flushing once it's in fast mode" {
   short = outcome_of("1s end")
@@ -157,4 +158,34 @@ test "nodes that are still on their own aren't said to be reconnected" {
 
 test "isolating all five cuts nobody off" {
   expect split_events("0s isolate all\n0s reconnect\n0s end") == []
+}
+
+// Those that this node's messages really get to.
+fn reach(take network: Network, from: NodeId) -> List<NodeId> {
+  for to in everyone {
+    network.send(0s, Message { from, to, term: 0, body: :support })
+  }
+
+  network.take_arrivals(1s).map(message => message.to)
+}
+
+test "whichever split follows another, the events match where messages can go" {
+  var world = World {
+    cluster: Cluster(:flush_in_trouble),
+    network: Network(0, 0),
+    client: Client(1),
+  }
+
+  (first, second) = (nodes_in(each(0..32)), nodes_in(each(0..32)))
+  world.apply(:isolate(first))
+  before = everyone.map(id => reach(world.network, id))
+  world.events.clear()
+  world.apply(:isolate(second))
+  for node in everyone {
+    after = reach(world.network, node)
+    is_cut_off = second.has(node) and after.size < 5
+    is_back = first.has(node) and not is_cut_off and after.any(id => not before[node].has(id))
+    expect world.events.has(Event { at: 0s, node, change: :isolated }) == is_cut_off
+    expect world.events.has(Event { at: 0s, node, change: :reconnected }) == is_back
+  }
 }

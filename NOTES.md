@@ -43,4 +43,5 @@
 - Mode changes are counted for each node. A power cut isn't one.
 - "Stays stopped" means that no leader emerged when the simulator went on past the end of the plan for
   5 s, with all power back and a perfect network. Lost writes are counted after that.
-- Cutting a node that's off, or restoring one that's on, does nothing. An `isolate` replaces the last.
+- Cutting a node that's off, or restoring one that's on, does nothing. An `isolate` replaces the last,
+  and `isolate all` leaves the network whole.

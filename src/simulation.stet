@@ -87,13 +87,19 @@ fn World.apply(edit self, action: Action) {
   }
 }
 
-fn World.split(edit self, isolated: [NodeId]) {
-  for node in @network.isolated.filter(id => not isolated.has(id)) {
-    @events.push(Event { at: @now, node, change: :reconnected })
+fn World.split(edit self, nodes: [NodeId]) {
+  before = @network.isolated
+  @network.isolate(nodes)
+  after = @network.isolated
+
+  // A node that leaves the isolated side is only back if it finds one of the others outside it.
+  if everyone.any(id => not before.has(id) and not after.has(id)) {
+    for node in before.filter(id => not after.has(id)) {
+      @events.push(Event { at: @now, node, change: :reconnected })
+    }
   }
 
-  for node in isolated { @events.push(Event { at: @now, node, change: :isolated }) }
-  @network.isolate(isolated)
+  for node in after { @events.push(Event { at: @now, node, change: :isolated }) }
 }
 
 fn World.run_until(edit self, end: Duration) {

@@ -1,6 +1,6 @@
 // The simulated network. A message takes 1 to 3 ms, so one can overtake another, and may be lost.
 import random
-import ../members { NodeId }
+import ../members { NodeId, everyone }
 import ../messages { Message }
 
 pub type Percent = Int where 0 <= it <= 100
@@ -16,8 +16,11 @@ pub type Network {
 
 pub fn Network.new(seed: Int, loss: Percent) -> Network { Network { rng: random.new(seed), loss } }
 
-// These nodes can then reach only each other. With none, the network is whole.
-pub fn Network.isolate(edit self, nodes: [NodeId]) { @isolated = nodes }
+// These nodes can then reach only each other. With none or all, the network is whole.
+pub fn Network.isolate(edit self, nodes: [NodeId]) {
+  @isolated = nodes
+  if everyone.all(id => nodes.has(id)) { @isolated.clear() }
+}
 
 pub fn Network.send(edit self, now: Duration, take message: Message) {
   if @rng.below(100) < @loss { return }

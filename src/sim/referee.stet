@@ -79,8 +79,9 @@ fn Referee.check_votes(edit self, node: Node, output: Output) {
   @must_recover[node.id] = false
 }
 
+// This runs for every write so far, so the slow lookup of its holders comes last.
 fn Referee.has_forgotten(self, node: Node, promise: Promise) -> Bool {
-  promise.basis == :memory and @holders[promise.write][node.id] and not promise.is_in(node.log)
+  promise.basis == :memory and not promise.is_in(node.log) and @holders[promise.write][node.id]
 }
 
 fn Referee.check_commits(edit self, node: Node) {

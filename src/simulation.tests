@@ -27,10 +27,27 @@ test "a cluster that always flushes acknowledges nothing from memory, and keeps 
   expect outcome.score.offered == rate
 }
 
-test "when any one node goes, everyone else flushes within 100 ms" {
+test "when any one node goes in steady fast mode, everyone else flushes within 100 ms" {
   gone: NodeId = each(0..5)
   outcome = outcome_of("1s cut {name_of(gone)}\n1100ms end", each(0..10))
   expect outcome.states == everyone.map(id => if id == gone { State.off } else { State.careful })
+}
+
+// It's slowest when the leader turns fast just before it notices, so that everyone flushes twice.
+test "whenever a node goes, everyone else has flushed within 120 ms" (
+  seed: Int,
+  rate: Rate,
+  gone: NodeId,
+  start: u8,
+) {
+  at = 550ms + 1ms * start  // Fast mode first comes at about 700 ms.
+  steps = plan.parse("{at} cut {name_of(gone)}\n{at + 120ms} end")
+  expect not run(steps, Conditions { seed, rate }, :flush_in_trouble).states.has(:fast)
+}
+
+test "that holds at each millisecond around the change to fast mode" {
+  at = 1ms * each(600..730)
+  expect not outcome_of("{at} cut E\n{at + 120ms} end").states.has(:fast)
 }
 
 test "four nodes go back to fast mode, and three stay careful" {

@@ -15,13 +15,13 @@ spec fn is_backed(ack: Ack, confirmations: [Confirmed; member_count]?, log: [Ent
   }
 }
 
-spec type Contact = nobody | leader(Duration) | followers([Duration?; member_count])
+spec type Contact = nobody | leader(Term, Duration) | followers(Term, [Duration?; member_count])
 
-// When the node last heard from those that it depends on.
+// When the node last heard from those that it depends on in its term.
 spec fn Node.contact(self) -> Contact {
   match @role {
-    :follower(following) => :leader(following.heard_at)
-    :leader(leadership) => :followers(leadership.heard_at)
+    :follower(following) => :leader(@header.term, following.heard_at)
+    :leader(leadership) => :followers(@header.term, leadership.heard_at)
     else => :nobody
   }
 }
@@ -29,34 +29,39 @@ spec fn Node.contact(self) -> Contact {
 spec fn is_in_touch(contact: Contact, now: Duration) -> Bool {
   match contact {
     :nobody => false
-    :leader(time) => now - time <= 70ms
-    :followers(times) => times.count(each => each is some(time) and now - time <= 70ms) >= 3
+    :leader(_, time) => now - time <= 70ms
+    :followers(_, times) => times.count(each => each is some(time) and now - time <= 70ms) >= 3
   }
 }
 
 spec fn is_healthy(contact: Contact, follower: NodeId) -> Bool {
-  contact is :followers(times) and times[follower] is not none
+  contact is :followers(_, times) and times[follower] is not none
 }
 
 // It notes that it has heard from someone only when a heartbeat, or a reply to one, has just come.
+// One from another term doesn't count.
 spec fn is_explained(before: Contact, after: Contact, inputs: [Input], now: Duration) -> Bool {
   match after {
     :nobody => true
-    :leader(time) => after == before or (time == now and inputs.any(input => is_heartbeat(input)))
-    :followers(times) => every id in 0..5 {
+    :leader(term, time) =>
+      after == before or (time == now and inputs.any(input => is_heartbeat(input, term)))
+    :followers(term, times) => every id in 0..5 {
       times[id] is none
-        or (before is :followers(earlier) and earlier[id] == times[id])
-        or (times[id] == now and inputs.any(input => is_reply_from(input, id)))
+        or (before is :followers(was, earlier) and was == term and earlier[id] == times[id])
+        or (times[id] == now and inputs.any(input => is_reply_from(input, term, id)))
     }
   }
 }
 
-spec fn is_heartbeat(input: Input) -> Bool {
-  input is :message(message) and message.body is :append(_)
+spec fn is_heartbeat(input: Input, term: Term) -> Bool {
+  input is :message(message) and message.term == term and message.body is :append(_)
 }
 
-spec fn is_reply_from(input: Input, id: NodeId) -> Bool {
-  input is :message(message) and message.from == id and message.body is :accepted(_)
+spec fn is_reply_from(input: Input, term: Term, id: NodeId) -> Bool {
+  input is :message(message)
+    and message.term == term
+    and message.from == id
+    and message.body is :accepted(_)
 }
 
 spec fn has_lost_one(before: Contact, after: Contact) -> Bool {
@@ -70,7 +75,7 @@ spec fn Node.is_troubled(self, now: Duration) -> Bool {
 
 // A leader has given up on every follower that has been silent for too long.
 spec fn is_current(contact: Contact, now: Duration) -> Bool {
-  contact is not :followers(times)
+  contact is not :followers(_, times)
     or every id in 0..5 { times[id] is not some(time) or now - time <= 70ms }
 }
 

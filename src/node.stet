@@ -67,7 +67,7 @@ pub data Output {
 // Starts a node from what's on its card.
 pub fn Node.boot(id: NodeId, card: Card, policy: Policy, now: Duration) -> Node {
   claim result.is_recovering() == (card.header.mark is not none)
-  claim result.card == card
+  claim result.card == card and result.policy == policy
 
   var header = card.header, role = Role.waiting
   if header.mark is some(mark) {
@@ -130,6 +130,7 @@ pub fn Node.step(edit self, now: Duration, inputs: [Input]) -> Output {
   claim is_explained(old @contact(), @contact(), inputs, now)
 
   // A leader turns careful when it loses any follower, and stays so if it's told always to flush.
+  claim @policy == old @policy
   claim if @is_leader() and @policy == :always_flush { @mode() == :careful }
   claim if @is_leader() and has_lost_one(old @contact(), @contact()) { @mode() == :careful }
 

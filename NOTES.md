@@ -4,12 +4,26 @@
 - **Is four of five enough for fast mode?** The spec wants a flush when heartbeats are missed, but
   also memory commits while there are members to spare. Both are done: losing any member makes
   everyone flush, and the cluster returns to fast mode once four or five have been steady for 500 ms.
+  The price is that three at once can then stop it for good, as in `2s cut E` and `3s cut A B C`.
+  Asking for all five would prevent that, but would wear the cards for as long as one node is away.
+- **Should fast mode flush now and then?** It doesn't, so a blackout loses all that was written since
+  the last trouble: `1h cut all` loses 179,964 writes. A flush each minute would limit that to a
+  minute's worth, at the cost of some wear. The cluster would still stay stopped.
 - **What does "holds it" mean if a node loses power just after it confirms a write?** No leader can
   know that in time. So a node counts from when its confirmation arrives until the leader finds out
-  that it's gone. A confirmation that was delayed until after that counts again, for up to 70 ms.
-  Either way, the node can't vote until it has the write back.
+  that it's gone. With `2004ms cut B C D E`, A acknowledges a write that by then only it has. A
+  confirmation that was delayed until after the leader found out counts again, for up to 70 ms, though
+  the simulator's network is never that slow. Numbering each restart in the confirmations would stop
+  that second case, but not the first. Either way, the node can't vote until it has the write back.
 - **Should an operator be able to restart a cluster that has stopped for good?** The spec says that
   it stays stopped, so there is no override.
+- **Should a power cut be able to damage a card?** Here a flush is all or nothing, and no plan can tear
+  one. Real cards can, so real nodes would need a checksummed format on top of these rules.
+- **Are storms of a day or more wanted?** They take a quarter of an hour or longer, since every restart
+  and recovery copies the whole log. Ending that takes snapshots, which the spec doesn't ask for.
+- **Is the cluster unavailable when nobody is writing?** It's judged only by the client's writes. So at
+  `--rate 1`, a 650 ms blackout between two writes isn't reported, and the first election seems to take
+  over a second. Probing each millisecond would be exact, but would count time that no write noticed.
 
 ## Rules that must always hold
 1. A write is acknowledged from memory only when more than a bare majority holds it: four of five.
@@ -35,7 +49,8 @@
 - A message takes 1 to 3 ms. A step of a plan happens at the next whole millisecond.
 - The client writes 1 to 1,000 times a second, always finds the leader, and never retries.
 - An unavailable period runs from a write to the next acknowledgment, if that's over 50 ms. So the
-  first election is one, and a low `--rate` makes the periods coarse.
+  first election is one.
+- Each column of the chart shows one instant, so it can miss what's shorter than a sixtieth of the run.
 - If always flushing acknowledges more writes, only a matching share of its flushes counts toward
   "flushes saved", so that being stopped saves nothing.
 - In the timeline, nodes that make the same change within 30 ms share a line, which gives the times

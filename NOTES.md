@@ -1,26 +1,6 @@
 # Notes
 
 ## Open questions about the spec
-- **Is four of five enough for fast mode?** The spec wants a flush when heartbeats are missed, but
-  also memory commits while there are members to spare. Both are done: losing any member makes
-  everyone flush, and the cluster returns to fast mode once four or five have been steady for 500 ms.
-  The price is that three at once can then stop it for good, as in `2s cut E` and `3s cut A B C`.
-  Asking for all five would prevent that, but would wear the cards for as long as one node is away.
-- **Should fast mode flush now and then?** It doesn't, so a blackout loses all that was written since
-  the last trouble: `1h cut all` loses 179,964 writes. A flush each minute would limit that to a
-  minute's worth, at the cost of some wear. The cluster would still stay stopped.
-- **What does "holds it" mean if a node loses power just after it confirms a write?** No leader can
-  know that in time. So a node counts from when its confirmation arrives until the leader finds out
-  that it's gone. With `2004ms cut B C D E`, A acknowledges a write that by then only it has. A
-  confirmation that was delayed until after the leader found out counts again, for up to 70 ms, though
-  the simulator's network is never that slow. Numbering each restart in the confirmations would stop
-  that second case, but not the first. Either way, the node can't vote until it has the write back.
-- **Should an operator be able to restart a cluster that has stopped for good?** The spec says that
-  it stays stopped, so there is no override.
-- **Should a power cut be able to damage a card?** Here a flush is all or nothing, and no plan can tear
-  one. Real cards can, so real nodes would need a checksummed format on top of these rules.
-- **Are storms of a day or more wanted?** They take a quarter of an hour or longer, since every restart
-  and recovery copies the whole log. Ending that takes snapshots, which the spec doesn't ask for.
 - **Is the cluster unavailable when nobody is writing?** It's judged only by the client's writes. So at
   `--rate 1`, a 650 ms blackout between two writes isn't reported, and the first election seems to take
   over a second. Probing each millisecond would be exact, but would count time that no write noticed.
@@ -36,6 +16,19 @@
    apart, lose nothing.
 6. When the power and the network are back, and two nodes have forgotten nothing, writes resume.
 
+## Rules that the owner has settled
+- Four of five is enough for fast mode. Losing any member makes everyone flush, and the cluster returns
+  to fast mode once four or five have been steady for 500 ms. So `2s cut E` and then `3s cut A B C`
+  stops it for good.
+- A node holds a write from when its confirmation arrives until the leader finds that it's gone. So with
+  `2004ms cut B C D E`, A acknowledges a write that by then only it has. A late confirmation may count
+  again, for up to 70 ms.
+- Fast mode doesn't flush on a timer by default, and there's no option for it. So a blackout loses all
+  that was written since the last trouble, however long ago that was.
+- A cluster that has stopped for good gets no override.
+- A flush is all or nothing, and cards aren't damaged.
+- Storms of a day or more aren't wanted. README.md's warning of how long they take is enough.
+
 ## Other rules
 - There are always five nodes.
 - Heartbeats go out every 20 ms, and 70 ms of silence counts as missing them.
@@ -43,7 +36,6 @@
   no majority for as long steps down.
 - Every leader starts in careful mode, and a new term makes every node that hears of it flush.
 - A node that's recovering doesn't count as healthy, and answers nobody's questions.
-- Fast mode never flushes by itself, however long it lasts, and even if no writes come.
 - A flush takes 10 ms, during which the node does nothing else. A power cut in that time loses it.
   Writes that arrive meanwhile share the next one. Saving a term, a vote or the mark counts as a flush.
 - A message takes 1 to 3 ms. A step of a plan happens at the next whole millisecond.

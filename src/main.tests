@@ -79,3 +79,36 @@ test "bad input is refused" with scenarios {
     }
   })
 }
+
+const unavailable_reports = embed "../test/unavailable/"
+
+fn expect_report(name: Str, steps: Str, rate: Rate = 1) {
+  (_, expected) = unavailable_reports.first_where(file => file.0 == name) else panic("it's there")
+  expect run_command("run - --rate {rate}", input: steps)
+    == CommandResult { stdout: expected.utf8_lossy() }
+}
+
+test "the cluster is unavailable while it has no leader, at a low rate or a high one"
+    with scenarios {
+  with_tool(() => {
+    cuts = "2050ms cut A\n2150ms cut B\n2250ms cut C\n2350ms cut D\n2450ms cut E"
+    expect_report("staggered.out", "{cuts}\n2700ms restore all\n5000ms end")
+    expect_report("staggered-busy.out", "{cuts}\n2700ms restore all\n5000ms end", rate: 50)
+    expect_report("leader-gone.out", "2100ms cut A\n5000ms end")
+    expect_report("blackout.out", "2100ms cut all\n2750ms restore all\n5000ms end")
+  })
+}
+
+test "it's unavailable while its leader has no majority, however briefly" with scenarios {
+  with_tool(() => {
+    splits = "2100ms isolate D E\n2600ms reconnect\n4100ms isolate A B\n4800ms reconnect"
+    expect_report("splits.out", "{splits}\n7000ms end")
+    expect_report("brief-cut.out", "2100ms cut D E\n3300ms cut C\n3320ms restore C\n5000ms end")
+  })
+}
+
+test "a long wait and a lost majority that overlap are one period" with scenarios {
+  with_tool(() => {
+    expect_report("long-wait.out", "1100ms cut D E\n2990ms cut C\n3070ms restore C\n5000ms end")
+  })
+}

@@ -1,9 +1,7 @@
 # Notes
 
 ## Open questions about the spec
-- **Is the cluster unavailable when nobody is writing?** It's judged only by the client's writes. So at
-  `--rate 1`, a 650 ms blackout between two writes isn't reported, and the first election seems to take
-  over a second. Probing each millisecond would be exact, but would count time that no write noticed.
+None.
 
 ## Rules that must always hold
 1. A write is acknowledged from memory only when more than a bare majority holds it: four of five.
@@ -15,6 +13,10 @@
 5. Missed heartbeats make everyone flush, so power cuts that come one at a time, 100 ms or more
    apart, lose nothing.
 6. When the power and the network are back, and two nodes have forgotten nothing, writes resume.
+7. Every moment at which no leader has a majority is reported as unavailable, at any rate of writing.
+8. No other moment is, unless a write is in a wait of over 50 ms. The periods are in order, never
+   touch, and add up to the total.
+9. Measuring disturbs nothing: not the timeline, the writes, the flushes or the verdict.
 
 ## Rules that the owner has settled
 - Four of five is enough for fast mode. Losing any member makes everyone flush, and the cluster returns
@@ -40,8 +42,12 @@
   Writes that arrive meanwhile share the next one. Saving a term, a vote or the mark counts as a flush.
 - A message takes 1 to 3 ms. A step of a plan happens at the next whole millisecond.
 - The client writes 1 to 1,000 times a second, always finds the leader, and never retries.
-- An unavailable period runs from a write to the next acknowledgment, if that's over 50 ms. So the
-  first election is one.
+- A leader that has been replaced can still have a majority, until the timeline says that it stepped
+  down. Writes go to the newest leader.
+- Within a millisecond, the plan's steps come first, then the client's write, and then what the nodes
+  do. So an acknowledgment ends the wait of a write that was sent in the same millisecond.
+- The millisecond at which a plan ends isn't part of the run. If it ends partway through one, the total
+  of unavailable time is rounded down.
 - Each column of the chart shows one instant, so it can miss what's shorter than a sixtieth of the run.
 - If always flushing acknowledges more writes, only a matching share of its flushes counts toward
   "flushes saved", so that being stopped saves nothing.

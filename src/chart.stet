@@ -23,11 +23,8 @@ pub fn draw(outcome: Outcome) -> Text {
     text.add("{name_of(id)} |{strip}|{"{outcome.flushes[id]}".pad_start(8)}\n")
   }
 
-  gaps = times.map(time => if outcome.score.outages.any(outage => outage.covers(time)) {
-    "!"
-  } else {
-    " "
-  })
+  gaps =
+    times.map(time => if outcome.outages.any(outage => outage.covers(time)) { "!" } else { " " })
 
   "{text}  |{gaps.join("")}|\n   {legend}\n"
 }

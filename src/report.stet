@@ -1,7 +1,8 @@
 // Words the outcome of a run.
 import ./chart
 import ./members { NodeId, everyone, name_of }
-import ./sim/client { Outage, Score }
+import ./sim/availability { Outage }
+import ./sim/client { Score }
 import ./sim/machine { State }
 import ./simulation { Change, Event, Outcome }
 
@@ -85,7 +86,7 @@ fn summary(outcome: Outcome, baseline: Outcome) -> Text {
   comparable = comparable_flushes(outcome, baseline)
   to_fast = outcome.events.count(event => event.change is :state(_, :fast))
   to_careful = outcome.events.count(event => event.change == :state(:fast, :careful))
-  periods = score.outages.map(outage => period(outage))
+  periods = outcome.outages.map(outage => period(outage))
   [
     row("Writes", ["{score.acknowledged()} of {score.offered} acknowledged"]),
     row("", ["{score.from_memory} from memory, {score.from_cards} from cards"]),
@@ -129,7 +130,7 @@ fn savings(flushes: Int, comparable: Int) -> Text {
 
 fn downtime(outcome: Outcome) -> Text {
   var total = 0s
-  for outage in outcome.score.outages { total += (outage.to else outcome.end) - outage.from }
+  for outage in outcome.outages { total += (outage.to else outcome.end) - outage.from }
   seconds(total)
 }
 

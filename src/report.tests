@@ -6,6 +6,7 @@ fn outcome_with(acknowledged: Int, flushes: Int) -> Outcome {
   Outcome {
     end: 2s,
     score: Score { offered: 100, from_cards: acknowledged, total_wait: 25ms * acknowledged },
+    outages: [],
     events: [],
     states: List.filled(5, State.careful),
     flushes: [flushes, 0, 0, 0, 0],
@@ -120,7 +121,7 @@ expect period(Outage { from: 2s, to: none }) == "2.000s to the end"
 
 test "a period that hasn't ended counts up to the end of the run" {
   var outcome = outcome_with(0, 0)
-  outcome.score.outages = [Outage { from: 0s, to: 250ms }, Outage { from: 1s, to: none }]
+  outcome.outages = [Outage { from: 0s, to: 250ms }, Outage { from: 1s, to: none }]
   expect downtime(outcome) == "1.250s"
 }
 

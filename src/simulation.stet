@@ -2,6 +2,7 @@
 import ./members { NodeId, everyone }
 import ./node { Policy }
 import ./plan { Action, Plan }
+import ./sim/availability { Meter, Outage, has_leader_with_majority }
 import ./sim/client { Client, Rate, Score }
 import ./sim/cluster { Cluster }
 import ./sim/machine { State }
@@ -17,6 +18,7 @@ pub data Event { at: Duration, node: NodeId, change: Change }
 pub data Outcome {
   end: Duration,
   score: Score,
+  outages: List<Outage>,
   events: List<Event>,
   states: List<State>,  // By node, at the end.
   flushes: List<Int>,   // By node.
@@ -28,6 +30,7 @@ type World {
   cluster: Cluster,
   network: Network,
   client: Client,
+  meter: Meter = Meter(),
   now: Duration = 0s,
   events: List<Event> = [],
 }
@@ -47,13 +50,14 @@ pub fn run(plan: Plan, conditions: Conditions, policy: Policy) -> Outcome fails 
   }
 
   world.run_until(plan.end)
-  score = world.client.score_at(plan.end)
+  score = world.client.score
+  outages = replace(edit world.meter, Meter()).outages_at(world.now)
   events = replace(edit world.events, [])
   states = world.cluster.machines.map(machine => machine.state)
   flushes = world.cluster.machines.map(machine => machine.flushes)
   Fate { stays_stopped, lost_writes } = world.fate_if_mended()
   if lost_writes != 0 and not stays_stopped { fail Violation.carried_on }
-  Outcome { end: plan.end, score, events, states, flushes, lost_writes, stays_stopped }
+  Outcome { end: plan.end, score, outages, events, states, flushes, lost_writes, stays_stopped }
 }
 
 // Far longer than recovery and an election take on a sound network.
@@ -75,6 +79,7 @@ fn World.apply(edit self, action: Action) {
     :cut(nodes) => for id in nodes {
       was = @cluster.machines[id].state
       @cluster.cut_power(id)
+      @meter.end_wait(@now, id)
       @note_state(id, was)
     }
     :restore(nodes) => for id in nodes {
@@ -111,9 +116,11 @@ fn World.run_until(edit self, end: Duration) {
     // The client can always find and reach the leader. If there's none, the write goes unanswered.
     if @client.next_write(@now) is some(write) and @cluster.leader() is some(leader) {
       @cluster.deliver(leader, :write(write))
+      @meter.start_wait(@now, leader)
     }
 
     for id in everyone { @run_machine(id) }
+    if not has_leader_with_majority(@cluster.machines, @network) { @meter.note_no_majority(@now) }
     @now += 1ms
   }
 }
@@ -123,9 +130,11 @@ fn World.run_machine(edit self, id: NodeId) {
   was_leading = @cluster.machines[id].is_leading
   output = @cluster.run(id, @now) else return
   for ack in output.acks { @client.note_ack(@now, ack) }
+  if not output.acks.is_empty() { @meter.end_all_waits(@now) }
   for message in take output.messages { @network.send(@now, message) }
   @note_state(id, was)
   if @cluster.machines[id].is_leading != was_leading {
+    if was_leading { @meter.end_wait(@now, id) }
     @events.push(Event {
       at: @now,
       node: id,

@@ -2,13 +2,12 @@ import random
 import ./members { name_of }
 import ./messages { Message }
 import ./plan { Step }
-import ./sim/client { Outage }
 
 fn outcome_of(text: Str, seed: Int = 1) -> Outcome {
   run(plan.parse(text), Conditions { seed }, :flush_in_trouble)
 }
 
-fn Outcome.is_serving(self) -> Bool { @score.outages.all(outage => outage.to is not none) }
+fn Outcome.is_serving(self) -> Bool { @outages.all(outage => outage.to is not none) }
 
 fn nodes_in(mask: Int) -> List<NodeId> { everyone.filter(id => ((mask >> id) & 1) == 1) }
 
@@ -19,12 +18,12 @@ test "a healthy cluster stops flushing once it's in fast mode" {
   long = outcome_of("20s end")
   expect long.flushes == short.flushes and long.states == List.filled(5, State.fast)
   expect long.score.from_memory == short.score.from_memory + 950
-  expect long.score.outages.size == 1  // The first election.
+  expect long.outages.size == 1  // The first election.
 }
 
 test "a cluster that always flushes acknowledges nothing from memory, and keeps up" (rate: Rate) {
   outcome = run(plan.parse("1s end"), Conditions { rate }, :always_flush)
-  expect outcome.score.from_memory == 0 and outcome.score.outages.size == 1
+  expect outcome.score.from_memory == 0 and outcome.outages.size == 1
   expect outcome.score.offered == rate
 }
 
@@ -230,10 +229,10 @@ fn watch_client(chosen: Plan, conditions: Conditions, policy: Policy) -> Traffic
       if step.at == now { world.apply(step.action) }
     }
 
-    before = world.client.score_at(now)
+    before = world.client.score
     leader = world.cluster.leader()
     world.run_until(now + 1ms)
-    after = world.client.score_at(now)
+    after = world.client.score
     if after.offered > before.offered and leader is some(id) { traffic.writes.push((now, id)) }
     if after.acknowledged() > before.acknowledged() { traffic.acks.push(now) }
   }
@@ -290,7 +289,7 @@ fn model_outages(chosen: Plan, events: [Event], traffic: Traffic) -> List<Outage
 fn expect_model(chosen: Plan, conditions: Conditions, policy: Policy = :flush_in_trouble) {
   outcome = run(chosen, conditions, policy)
   traffic = watch_client(chosen, conditions, policy)
-  expect outcome.score.outages == model_outages(chosen, outcome.events, traffic)
+  expect outcome.outages == model_outages(chosen, outcome.events, traffic)
 }
 
 // Steps come in the same millisecond, about a wait's length apart, or after an election or more.

@@ -14,7 +14,7 @@ B |##############-------#############--------------------------|      58
 C |##############-------##############-------------------------|      58
 D |##############-------##############-------------------------|      58
 E |##############-------##############-------------------------|      58
-  |!!!!!               !!!!!                                   |
+  |!!!!                !!!!                                    |
    - fast   # careful   ? recovering   (blank) off   ! unavailable
 
 Writes         130 of 150 acknowledged
@@ -23,9 +23,9 @@ Mean wait      15.1 ms (always flushing: 31.0 ms)
 Flushes        264 (always flushing, for as many writes: 620)
 Flushes saved  356 (57%)
 Mode changes   10 to fast and 4 to careful, over all nodes
-Unavailable    0.462s in all (always flushing: 0.482s)
-               0.000s to 0.231s (231 ms)
-               1.000s to 1.231s (231 ms)
+Unavailable    0.386s in all (always flushing: 0.407s)
+               0.000s to 0.188s (188 ms)
+               1.000s to 1.198s (198 ms)
 At the end     A fast, B fast, C fast, D fast, E fast
 
 No acknowledged write was lost.

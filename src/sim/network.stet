@@ -22,6 +22,9 @@ pub fn Network.isolate(edit self, nodes: [NodeId]) {
   if everyone.all(id => nodes.has(id)) { @isolated.clear() }
 }
 
+// Whether the two are on the same side of any split. Their messages may still be lost.
+pub fn Network.connects(self, a: NodeId, b: NodeId) -> Bool { @isolated.has(a) == @isolated.has(b) }
+
 pub fn Network.send(edit self, now: Duration, take message: Message) {
   if @rng.below(100) < @loss { return }
   @packets.push(Packet { arrives_at: now + 1ms * @rng.between(1, 3), message })
@@ -32,7 +35,7 @@ pub fn Network.take_arrivals(edit self, now: Duration) -> List<Message> {
   for packet in take replace(edit @packets, []) {
     if packet.arrives_at > now {
       @packets.push(packet)
-    } else if @isolated.has(packet.message.from) == @isolated.has(packet.message.to) {
+    } else if @connects(packet.message.from, packet.message.to) {
       arrivals.push(packet.message)
     }
   }

@@ -15,8 +15,21 @@ pub fn Outage.covers(self, time: Duration) -> Bool {
   @from <= time and (@to is not some(to) or time < to)
 }
 
+spec fn can_back(machines: [Machine], network: Network, leader: NodeId, id: NodeId) -> Bool {
+  id != leader
+    and machines.get(id) is some(machine)
+    and machine.state is not :off | :recovering
+    and network.isolated.has(id) == network.isolated.has(leader)
+}
+
 // Any leader will do, even one that has been replaced and doesn't know it yet.
 pub fn has_leader_with_majority(machines: [Machine], network: Network) -> Bool {
+  require machines.size == member_count
+  claim result == any leader in 0..member_count {
+    machines[leader].is_leading
+      and everyone.count(id => can_back(machines, network, leader, id)) >= 2
+  }
+
   for leader in 0..member_count {
     if not machines[leader].is_leading { continue }
     reached = everyone.count(
@@ -36,13 +49,28 @@ pub type Meter {
 
 pub fn Meter.new() -> Meter { Meter {} }
 
-pub fn Meter.note_no_majority(edit self, now: Duration) { @unavailable.add(now, now + 1ms) }
+pub fn Meter.note_no_majority(edit self, now: Duration) {
+  claim every time: Duration {
+    @unavailable.has(time) == ((old @unavailable).has(time) or now <= time < now + 1ms)
+  }
+
+  @unavailable.add(now, now + 1ms)
+}
 
 pub fn Meter.start_wait(edit self, now: Duration, leader: NodeId) {
   @waiting_since[leader] = @waiting_since[leader] else now
 }
 
 pub fn Meter.end_wait(edit self, now: Duration, leader: NodeId) {
+  // All of a long wait counts, and none of a short one.
+  claim every time: Duration {
+    @unavailable.has(time)
+      == ((old @unavailable).has(time)
+        or ((old @waiting_since)[leader] is some(sent)
+          and now - sent > 50ms
+          and sent <= time < now))
+  }
+
   if @waiting_since[leader].take() is some(sent) and now - sent > patience {
     @unavailable.add(sent, now)
   }

@@ -4,6 +4,15 @@
 pub data Period { from: Duration, to: Duration }
 
 pub type Periods { pub readonly list: List<Period> = [] }
+  // None is empty, they're in order, and they never touch.
+  claim every period in @list { period.from < period.to }
+  claim every at in 1..@list.size { @list[at - 1].to < @list[at].from }
+
+spec fn is_in(list: [Period], time: Duration) -> Bool {
+  any period in list { period.from <= time < period.to }
+}
+
+pub spec fn Periods.has(self, time: Duration) -> Bool { is_in(@list, time) }
 
 pub fn Periods.new() -> Periods { Periods {} }
 
@@ -11,9 +20,15 @@ pub fn Periods.new() -> Periods { Periods {} }
 pub fn Periods.add(edit self, from: Duration, to: Duration) {
   require from < to
   require @list.is_empty() or @list[@list.size - 1].to <= to
+  claim every time: Duration { @has(time) == ((old self).has(time) or from <= time < to) }
 
   var start = from
   while @list.last() is some(last) and last.to >= start {
+    invariant start <= from and (@list.is_empty() or @list[@list.size - 1].to <= to)
+    invariant every time: Duration {
+      (is_in(@list, time) or start <= time < to) == (is_in(old @list, time) or from <= time < to)
+    }
+
     start = min(start, last.from)
     _ = @list.pop()
   }

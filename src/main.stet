@@ -56,6 +56,9 @@ fn simulate_and_report(chosen: Plan, conditions: Conditions) -> Text {
 }
 
 fn main() -> u8 {
+  // Scripts rely on this exit code, and no test can reach it, since sound nodes break no rule.
+  claim (result == 1) == (simulation.run failed _)
+
   options = cli.read<Options>("flushsim") catch e { return cli.report(e) }
   chosen = choose_plan(options) catch e {
     return match e {

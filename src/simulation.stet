@@ -7,7 +7,7 @@ import ./sim/client { Client, Rate, Score }
 import ./sim/cluster { Cluster }
 import ./sim/machine { State }
 import ./sim/network { Network, Percent }
-import ./sim/referee { Violation }
+import ./sim/referee { Referee, Violation }
 
 pub data Conditions { seed: Int = 1, rate: Rate = 50, loss: Percent = 0 }
 
@@ -37,6 +37,7 @@ type World {
 
 pub fn run(plan: Plan, conditions: Conditions, policy: Policy) -> Outcome fails Violation {
   claim if succeeds { result.lost_writes == 0 or result.stays_stopped }
+  claim if Referee.judge failed _ { fails }
 
   var world = World {
     cluster: Cluster(policy),
@@ -108,6 +109,8 @@ fn World.split(edit self, nodes: [NodeId]) {
 }
 
 fn World.run_until(edit self, end: Duration) {
+  claim if Referee.judge failed _ { fails }
+
   while @now < end {
     for message in take @network.take_arrivals(@now) {
       @cluster.deliver(message.to, :message(message))

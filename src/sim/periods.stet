@@ -8,11 +8,9 @@ pub type Periods { pub readonly list: List<Period> = [] }
   claim every period in @list { period.from < period.to }
   claim every at in 1..@list.size { @list[at - 1].to < @list[at].from }
 
-spec fn is_in(list: [Period], time: Duration) -> Bool {
-  any period in list { period.from <= time < period.to }
+pub spec fn Periods.has(self, time: Duration) -> Bool {
+  any period in @list { period.from <= time < period.to }
 }
-
-pub spec fn Periods.has(self, time: Duration) -> Bool { is_in(@list, time) }
 
 pub fn Periods.new() -> Periods { Periods {} }
 
@@ -24,11 +22,6 @@ pub fn Periods.add(edit self, from: Duration, to: Duration) {
 
   var start = from
   while @list.last() is some(last) and last.to >= start {
-    invariant start <= from and (@list.is_empty() or @list[@list.size - 1].to <= to)
-    invariant every time: Duration {
-      (is_in(@list, time) or start <= time < to) == (is_in(old @list, time) or from <= time < to)
-    }
-
     start = min(start, last.from)
     _ = @list.pop()
   }

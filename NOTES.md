@@ -17,6 +17,13 @@ None.
 8. No other moment is, unless a write is in a wait of over 50 ms. The periods are in order, never
    touch, and add up to the total.
 9. Measuring disturbs nothing: not the timeline, the writes, the flushes or the verdict.
+10. A node that has been warned for 25 ms isn't in fast mode. So with batteries of 25ms or more on any
+    two nodes, no plan loses an acknowledged write or stops the cluster for good, at any loss.
+11. If no message is lost, then once a warned node that isn't recovering has been able to reach the
+    leader for 100 ms, every node that the leader can reach is out of fast mode, and stays out while
+    that lasts.
+12. No warning, however short or late, lets a node vote before it has recovered, or the cluster carry
+    on without an acknowledged write.
 
 ## Rules that the owner has settled
 - Four of five is enough for fast mode. Losing any member makes everyone flush, and the cluster returns
@@ -25,8 +32,8 @@ None.
 - A node holds a write from when its confirmation arrives until the leader finds that it's gone. So with
   `2004ms cut B C D E`, A acknowledges a write that by then only it has. A late confirmation may count
   again, for up to 70 ms.
-- Fast mode doesn't flush on a timer by default, and there's no option for it. So a blackout loses all
-  that was written since the last trouble, however long ago that was.
+- Fast mode doesn't flush on a timer by default, and there's no option for it. So a blackout with no
+  warning loses all that was written since the last trouble, however long ago that was.
 - A cluster that has stopped for good gets no override.
 - A flush is all or nothing, and cards aren't damaged.
 - Storms of a day or more aren't wanted. README.md's warning of how long they take is enough.
@@ -52,9 +59,28 @@ None.
 - If always flushing acknowledges more writes, only a matching share of its flushes counts toward
   "flushes saved", so that being stopped saves nothing.
 - In the timeline, nodes that make the same change within 30 ms share a line, which gives the times
-  of the first and the last. Cuts, restores and splits share one only at the same millisecond.
+  of the first and the last. Cuts, restores, warnings and splits share one only at the same
+  millisecond.
 - Mode changes are counted for each node. A power cut isn't one.
 - "Stays stopped" means that no leader emerged when the simulator went on past the end of the plan for
-  5 s, with all power back and a perfect network. Lost writes are counted after that.
-- Cutting a node that's off, or restoring one that's on, does nothing. An `isolate` replaces the last,
-  and `isolate all` leaves the network whole.
+  5 s, with all power back, all warnings called off and a perfect network. Lost writes are counted
+  after that, and those warnings aren't counted as called off.
+- Cutting a node that's off, or restoring one that's on and not warned, does nothing. Nor does warning
+  one that's off or already warned. An `isolate` replaces the last, and `isolate all` leaves the
+  network whole.
+- A warned node in fast mode starts to flush in that millisecond, or in the one after a flush that's
+  under way has finished. It does so even if the warning has been called off by then. Outside fast
+  mode, a warning costs no flush.
+- A warned node stays careful whatever mode its leader sends, and still votes, leads and confirms. A
+  warning doesn't end recovery, and outlasts it.
+- Every message says whether its sender is warned. So a leader hears of a warning with the next reply
+  to a heartbeat, and can miss one that's over before then.
+- A leader is careful while it or any other node is warned, as far as it has heard. Its 500 ms start
+  when it finds the last warning over, or has heard nothing from that node for over 70 ms.
+- A warned node that has no leader, and gets a heartbeat from an earlier term, tells everyone of its own
+  term at once. So that leader steps down.
+- Batteries run out ahead of that millisecond's steps, in the order that they started. `end` is a step
+  too, so a battery that runs out just as the plan ends is shown as a power cut. A later one isn't.
+- Cutting a fitted node that's already warned starts its battery, and isn't a second warning.
+- `--fitted` takes names as a plan does, but between commas. So a name may be repeated, and `all` has
+  to stand alone, in lower case.

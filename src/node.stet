@@ -1,5 +1,6 @@
 // The rules that each node follows. A node has no clock, card or network of its own: `step` is told
-// the time and what has arrived, and returns what to flush and what to send.
+// the time, what has arrived and whether its mains has failed, and returns what to flush and what
+// to send.
 import ./card { Card, FastMark, Flush, Header, is_flushed }
 import ./entries { Entry, Position, Term, WriteId, end_of, reaches, shared_size }
 import ./members { NodeId, member_count }
@@ -41,7 +42,8 @@ pub type Node {
   role: Role,
   timeout_at: Duration,
   announce_at: Duration,
-  card: ProofOnly<Card>,  // What the card holds, once every flush so far has finished.
+  is_warned: Bool = false,  // Its mains has failed, so it may lose power at any moment.
+  card: ProofOnly<Card>,    // What the card holds, once every flush so far has finished.
 }
   claim @card.header == @saved_header
   claim @flushed <= @log.size and @log[..@flushed].is_prefix_of(@card.log)
@@ -98,7 +100,7 @@ pub fn Node.mode(self) -> Mode {
 }
 
 // Handles all that has arrived since the last step, with at most one flush.
-pub fn Node.step(edit self, now: Duration, inputs: [Input]) -> Output {
+pub fn Node.step(edit self, now: Duration, inputs: [Input], is_warned: Bool = false) -> Output {
   // It keeps the rules in src/rules.stet. Its moves account for all that it hears and says.
   claim Trail { from: old @state(), moves: result.moves }.leads_to(@state())
   claim not result.moves.is_empty() and hear_only(result.moves, inputs)
@@ -141,6 +143,7 @@ pub fn Node.step(edit self, now: Duration, inputs: [Input]) -> Output {
 
   claim if old @is_recovering() and not inputs.any(input => is_answer(input)) { @is_recovering() }
 
+  @is_warned = is_warned
   var messages = List<Message>()
   spec var trail = Trail { from: @state() }
   for at, input in inputs {

@@ -1,14 +1,14 @@
 // These tests play the other four members to one node.
 
-// A node with its card, and the time.
-type Bench { node: Node, card: Card, now: Duration = 0s }
+// A node with its card, the time, and its warning signal.
+type Bench { node: Node, card: Card, now: Duration = 0s, is_warned: Bool = false }
 
 fn bench(id: NodeId, card: Card = Card {}) -> Bench {
   Bench { node: Node.boot(id, card, :flush_in_trouble, 0s), card }
 }
 
 fn Bench.step(edit self, inputs: [Input]) -> Output {
-  output = @node.step(@now, inputs)
+  output = @node.step(@now, inputs, @is_warned)
   if output.flush is some(flush) { @card.apply(flush) }
   output
 }
@@ -298,4 +298,56 @@ test "a follower that's gone doesn't count as holding what it confirmed from mem
   expect a.node.mode() == :fast
   for from in 2..=3 { expect a.hear(from, 1, in_memory(2)).acks == [] }
   expect a.hear(4, 1, in_memory(2)).acks == [Ack { write: 7, index: 1, basis: :memory }]
+}
+
+// Warnings
+
+test "a warned follower flushes at once, and stays careful until the warning is over" {
+  var b = fast_follower()
+  b.is_warned = true
+  _ = b.step([])
+  expect b.card.header.mark is none and b.card.log == [entry(1, 7)]
+  expect b.hear(0, 1, append([entry(1, 7)], [], :fast)).flush is none
+  expect b.hear(0, 1, append([entry(1, 7)], [entry(1, 8)], :fast)).bodies() == [on_card(2)]
+  expect b.node.mode() == :careful
+  b.is_warned = false
+  _ = b.hear(0, 1, append([entry(1, 7)], [], :fast))
+  expect b.node.mode() == :fast
+}
+
+test "a warned leader flushes at once, and is fast again 500 ms after the warning is over" {
+  var a = fast_leader()
+  _ = a.step([:write(7)])
+  a.is_warned = true
+  expect a.step([]).bodies().count(body => body is :append(sent) and sent.mode == :careful) == 4
+  expect a.card.header.mark is none and a.card.log == a.node.log
+  a.lead([1, 2, 3, 4], 2s)
+  a.is_warned = false
+  a.now += 1ms
+  a.lead([1, 2, 3, 4], 490ms)
+  _ = a.wait(9ms)
+  expect a.node.mode() == :careful
+  _ = a.wait(1ms)
+  expect a.node.mode() == :fast
+}
+
+test "a warned node that's careful has nothing to flush, and still votes and leads" {
+  var a = new_leader(), c = bench(2)
+  a.is_warned = true
+  c.is_warned = true
+  expect a.step([]).flush is none and c.step([]).flush is none
+  expect c.hear(0, 1, :request_vote(start)).bodies() == [:vote]
+  _ = a.step([:write(7)])
+  _ = a.hear(1, 1, on_card(2))
+  expect a.hear(2, 1, on_card(2)).acks == [Ack { write: 7, index: 1, basis: :cards }]
+}
+
+test "a warning doesn't end recovery, and keeps the node careful after it" {
+  var b = crashed_follower()
+  b.is_warned = true
+  expect b.step([]).flush is none and b.node.is_recovering()
+  expect b.hear(2, 1, :request_vote(end_of(forgotten))).bodies() == []
+  _ = b.hear(0, 1, answer(forgotten))
+  expect b.hear(0, 1, append(forgotten, [], :fast)).bodies() == [on_card(1)]
+  expect b.card.header.mark is none
 }

@@ -43,6 +43,10 @@ fn Node.watch_leader(edit self, now: Duration) {
     @header.mark = none
     @role = :waiting
   }
+
+  // A warning overrules the mode that the leader sent. This comes before the step's flush, so being
+  // told to turn fast costs a warned node nothing.
+  if @is_warned and @role is :follower(_) { @header.mark = none }
 }
 
 fn Node.confirm(edit self) -> List<Message> {

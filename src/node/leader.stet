@@ -6,6 +6,9 @@ type Leadership {
   sent: [Size; member_count],  // How much of the log each follower should have by now.
   // When each follower last accepted the log. It's none for those that aren't healthy.
   heard_at: [Duration?; member_count] = [none; member_count],
+  // When each member was last known to be warned. It's none once that's over, or the member is
+  // gone.
+  warned_at: [Duration?; member_count] = [none; member_count],
   trouble_at: Duration,
 }
 
@@ -24,6 +27,12 @@ fn Leadership.note_accepted(edit self, now: Duration, follower: NodeId, confirme
   known.held = max(known.held, confirmed.held)
   known.flushed = max(known.flushed, confirmed.flushed)
   @heard_at[follower] = now
+}
+
+// A warning is trouble up to the moment that it's found to be over.
+fn Leadership.note_warning(edit self, now: Duration, member: NodeId, is_warned: Bool) {
+  if is_warned or @warned_at[member] is not none { @trouble_at = now }
+  @warned_at[member] = if is_warned { now } else { none }
 }
 
 // The leader counts itself.
@@ -46,6 +55,7 @@ fn Leadership.check_health(edit self, now: Duration) {
 
 fn Node.watch_followers(edit self, now: Duration) {
   if edit @role is :leader(leadership) {
+    leadership.note_warning(now, @id, @is_warned)
     leadership.check_health(now)
 
     // Without a majority, it soon times out and steps down.

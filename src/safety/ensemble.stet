@@ -35,16 +35,23 @@ pub fn Ensemble.new(policy: Policy) -> Ensemble {
   }
 }
 
-// A node may be given any time, any writes, and any messages that were ever sent to it. A step
-// whose flush doesn't finish sends nothing, so it's the same as a restart in its place.
-pub fn Ensemble.step(edit self, id: NodeId, now: Duration, inputs: [Input]) {
+// A node may be given any time, any writes, any messages that were ever sent to it, and a warning
+// or none. A step whose flush doesn't finish sends nothing, so it's the same as a restart in its
+// place.
+pub fn Ensemble.step(
+  edit self,
+  id: NodeId,
+  now: Duration,
+  inputs: [Input],
+  is_warned: Bool = false,
+) {
   require inputs.all(
     input => input is not :message(message) or (message.to == id and @sent.has(message))
   )
   claim (old @history).moves.is_prefix_of(@history.moves)
 
   spec from = @nodes[id].state()
-  output = @nodes[id].step(now, inputs)
+  output = @nodes[id].step(now, inputs, is_warned)
   if output.flush is some(flush) { @cards[id].apply(flush) }
   @sent.extend(output.messages)
   @past.push(@nodes[id])

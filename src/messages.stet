@@ -4,7 +4,8 @@ import ./entries { Entry, Position, Term }
 import ./members { NodeId }
 import ./quorum { Confirmed, Mode }
 
-pub data Message { from: NodeId, to: NodeId, term: Term, body: Body }
+// Each one says whether its sender has been warned that its mains has failed.
+pub data Message { from: NodeId, to: NodeId, term: Term, body: Body, is_warned: Bool = false }
 
 pub type Body =
   | canvass(Position)       // Would you vote for a log that ends here?
@@ -16,6 +17,7 @@ pub type Body =
   | rejected(Size)          // They don't fit my log. Send all that comes after this many.
   | ask(Question)           // I crashed in fast mode. What may I have forgotten?
   | answer(Answer)          // This is my log.
+  | warning                 // I'm warned, and in a later term than a leader that I can hear.
 
 // The entries run to the end of the leader's log.
 pub data Append { after: Position, entries: List<Entry>, committed: Size, mode: Mode }

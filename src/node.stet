@@ -42,8 +42,9 @@ pub type Node {
   role: Role,
   timeout_at: Duration,
   announce_at: Duration,
-  is_warned: Bool = false,  // Its mains has failed, so it may lose power at any moment.
-  card: ProofOnly<Card>,    // What the card holds, once every flush so far has finished.
+  is_warned: Bool = false,             // Its mains has failed, so it may lose power at any moment.
+  has_heard_old_leader: Bool = false,  // In this step, from a term that is over.
+  card: ProofOnly<Card>,               // What the card holds, once every flush so far has finished.
 }
   claim @card.header == @saved_header
   claim @flushed <= @log.size and @log[..@flushed].is_prefix_of(@card.log)
@@ -216,8 +217,16 @@ fn Node.handle(edit self, now: Duration, input: Input) -> Message? {
 
 fn Node.receive(edit self, now: Duration, message: Message) -> Body? {
   // The sender of an old message will hear of the new term, since no node stays quiet for long.
-  if message.term < @header.term { return none }
+  if message.term < @header.term {
+    if message.body is :append(_) { @has_heard_old_leader = true }
+    return none
+  }
+
   if message.term > @header.term { @enter_term(now, message.term) }
+  if edit @role is :leader(leadership) {
+    leadership.note_warning(now, message.from, message.is_warned)
+  }
+
   match message.body {
     :answer(answer) => @learn(now, message.from, answer)
     _ if @is_recovering() => {}
@@ -233,6 +242,7 @@ fn Node.receive(edit self, now: Duration, message: Message) -> Body? {
     :rejected(size) => if edit @role is :leader(leadership) {
       leadership.sent[message.from] = min(leadership.sent[message.from], size)
     }
+    :warning => {}  // Its term is all the news that it brings.
   }
 
   none
@@ -314,7 +324,10 @@ fn Node.announce(edit self, now: Duration) -> List<Message> {
 
   is_due = now >= @announce_at
   if is_due { @announce_at = now + heartbeat_interval }
+  has_heard_old_leader = replace(edit @has_heard_old_leader, false)
   match @role {
+    // It would be quiet until its election timeout, while that leader might go on in fast mode.
+    :waiting if @is_warned and has_heard_old_leader => @to_all_but(only(@id), :warning)
     :recovering(recovery) if is_due => @ask_peers(recovery)
     :canvassing(supporters) if is_due => @to_all_but(supporters, :canvass(end_of(@log)))
     :candidate(voters) if is_due => @to_all_but(voters, :request_vote(end_of(@log)))
@@ -325,7 +338,7 @@ fn Node.announce(edit self, now: Duration) -> List<Message> {
 }
 
 fn Node.message_to(self, to: NodeId, take body: Body) -> Message {
-  Message { from: @id, to, term: @header.term, body }
+  Message { from: @id, to, term: @header.term, body, is_warned: @is_warned }
 }
 
 fn Node.to_all_but(self, skipped: Group, body: Body) -> List<Message> {

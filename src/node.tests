@@ -351,3 +351,54 @@ test "a warning doesn't end recovery, and keeps the node careful after it" {
   expect b.hear(0, 1, append(forgotten, [], :fast)).bodies() == [on_card(1)]
   expect b.card.header.mark is none
 }
+
+fn Bench.hear_warned(edit self, from: NodeId, body: Body) -> Output {
+  @step([:message(Message { from, to: @node.id, term: 1, body, is_warned: true })])
+}
+
+test "a follower's replies say whether it's warned, even if the entries don't fit" {
+  var b = fast_follower()
+  b.is_warned = each(false, true)
+  replies = b.hear(0, 1, append([entry(1, 7), entry(1, 8)][..each(1, 2)], [])).messages
+  expect replies.map(reply => reply.is_warned) == [b.is_warned]
+}
+
+test "a leader is careful from when it hears of a warning until 500 ms after the last is over" {
+  var a = fast_leader()
+  _ = a.hear_warned(1, each(on_card(1), Body.rejected(0)))
+  expect a.node.mode() == :careful
+  _ = a.hear_warned(2, on_card(1))
+  for _ in 0..30 {
+    a.lead([1, 3, 4], 30ms)
+    _ = a.hear_warned(2, on_card(1))
+  }
+
+  a.lead([1, 3, 4], 30ms)
+  a.lead([1, 2, 3, 4], 490ms)
+  _ = a.wait(9ms)
+  expect a.node.mode() == :careful
+  _ = a.wait(1ms)
+  expect a.node.mode() == :fast
+}
+
+test "a warned node that goes quiet is given up on, even if it was never healthy" {
+  var a = new_leader()
+  a.lead(if each(true, false) { [1, 2, 3] } else { [1, 2, 3, 4] }, 1s)
+  _ = a.hear_warned(4, :rejected(0))
+  a.lead([1, 2, 3], 570ms)  // It's found to be gone at the step after 70 ms.
+  expect a.node.mode() == :careful
+  a.lead([1, 2, 3], 10ms)
+  expect a.node.mode() == :fast
+}
+
+test "a warned node doesn't let a leader from an earlier term carry on" {
+  var e = bench(4, Card { header: Header { term: 2 } }), a = fast_leader()
+  heartbeat = append([], [], :fast)
+  expect e.hear(0, 1, heartbeat).bodies() == []
+  e.is_warned = true
+  expect e.step([]).bodies() == []
+  output = e.hear(0, 1, heartbeat)
+  expect output.flush is none and output.messages.map(message => message.to) == [0, 1, 2, 3]
+  _ = a.step([:message(output.messages[0])])
+  expect not a.node.is_leader() and a.card.header.mark is none
+}

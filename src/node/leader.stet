@@ -44,10 +44,14 @@ fn Leadership.lose(edit self, now: Duration, follower: NodeId) {
   @confirmed[follower].held = @confirmed[follower].flushed
 }
 
-// Losing any follower is trouble, and so is having none to spare.
+// Losing any follower is trouble, and so is a warning, and having no follower to spare.
 fn Leadership.check_health(edit self, now: Duration) {
   for id in 0..member_count {
     if @heard_at[id] is some(time) and now - time > longest_silence { @lose(now, id) }
+    if @warned_at[id] is some(time) {
+      @trouble_at = now
+      if now - time > longest_silence { @warned_at[id] = none }
+    }
   }
 
   if @healthy_count() < fast_quorum { @trouble_at = now }
@@ -126,7 +130,14 @@ fn Node.send_appends(edit self, is_heartbeat: Bool) -> List<Message> {
         mode,
       }
 
-      messages.push(Message { from: @id, to, term: @header.term, body: :append(append) })
+      messages.push(Message {
+        from: @id,
+        to,
+        term: @header.term,
+        body: :append(append),
+        is_warned: @is_warned,
+      })
+
       leadership.sent[to] = @log.size
     }
   }

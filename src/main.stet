@@ -19,7 +19,7 @@ data Options {
 
 type Command =
   | demo(name: Demo)           // calm, staggered, simultaneous, blackout or split
-  | run(plan: cli.FileOrDash)  // follow a plan, with lines such as "2s cut A B"
+  | run(plan: cli.FileOrDash)  // follow a plan, with lines such as "2s warn A B" or "3s cut all"
   | storm(Storm)               // random power cuts and network splits
 
 type Length = Duration where it >= 0s, "can't be negative"

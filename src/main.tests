@@ -74,6 +74,8 @@ test "bad input is refused" with scenarios {
     expect run_command("run x") == refusal("\"x\": no such file or folder")
     expect run_command("run -", input: "\n1s cut Z")
       == refusal("line 2: expected `all`, or names from A to E")
+    expect run_command("run -", input: "1s alert A")
+      == refusal("line 1: expected cut, warn, restore, isolate, reconnect or end after the time")
     for option in ["--rate 0", "--rate 1001", "--loss 101", "--loss=-1"] {
       expect run_command("run plan {option}").exit_code == 2
     }
@@ -110,5 +112,26 @@ test "it's unavailable while its leader has no majority, however briefly" with s
 test "a long wait and a lost majority that overlap are one period" with scenarios {
   with_tool(() => {
     expect_report("long-wait.out", "1100ms cut D E\n2990ms cut C\n3070ms restore C\n5000ms end")
+  })
+}
+
+const warning_reports = embed "../test/warnings/"
+
+fn expect_warnings(name: Str, steps: Str, options: Str = "--rate 1") {
+  (_, expected) = warning_reports.first_where(file => file.0 == name) else panic("it's there")
+  expect run_command("run - {options}", input: steps)
+    == CommandResult { stdout: expected.utf8_lossy() }
+}
+
+test "a warning saves the cluster from a blackout, unless it has crashed already" with scenarios {
+  with_tool(() => {
+    expect_warnings(
+      "in-time.out",
+      "2100ms warn all\n2125ms cut all\n3000ms restore all\n3100ms end",
+    )
+    expect_warnings("before-fast.out", "300ms warn C\n990ms cut all\n2000ms end")
+    crash = "2100ms cut all\n2200ms warn A\n2500ms restore all"
+    again = "3100ms warn all\n3150ms restore E\n3200ms cut all\n3300ms restore all"
+    expect_warnings("recovering.out", "{crash}\n{again}\n3400ms end")
   })
 }

@@ -8,7 +8,8 @@ import ./members { NodeId, everyone, named }
 
 pub type Action =
   | cut(List<NodeId>)
-  | restore(List<NodeId>)
+  | warn(List<NodeId>)     // Tells them that their mains has failed.
+  | restore(List<NodeId>)  // This also calls off their warnings.
   | isolate(List<NodeId>)  // These can reach only each other. It replaces any earlier split.
   | reconnect
 
@@ -23,7 +24,7 @@ const default_tail = 3s
 pub table Mistake | message: LogLine {
   bad_time        | "expected a time from the start, such as 2s or 1500ms"
   out_of_order    | "this time is earlier than the one before it"
-  bad_action      | "expected cut, restore, isolate, reconnect or end after the time"
+  bad_action      | "expected cut, warn, restore, isolate, reconnect or end after the time"
   bad_nodes       | "expected `all`, or names from A to E"
   extra_words     | "this action takes no names"
   after_end       | "nothing can follow the end"
@@ -63,6 +64,7 @@ fn parse_time(word: Str) -> Duration {
 fn parse_action(words: [Str]) -> Action? {
   match words {
     ["cut", ..] => :cut(parse_nodes(words[1..]))
+    ["warn", ..] => :warn(parse_nodes(words[1..]))
     ["restore", ..] => :restore(parse_nodes(words[1..]))
     ["isolate", ..] => :isolate(parse_nodes(words[1..]))
     ["reconnect"] => :reconnect

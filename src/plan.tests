@@ -15,11 +15,15 @@ test "every action, with comments and blank lines" {
 expect parse("") == Plan { steps: [], end: 3s }
 expect parse("2.5s cut A").end == 5.5s
 
+expect parse("2s warn c A c\n2s warn all").steps.map(step => step.action)
+  == [:warn([2, 0]), :warn(everyone)]
+
 expect parse("soon cut A") fails BadLine { number: 1, mistake: :bad_time }
 expect parse("-1s cut A") fails BadLine { number: 1, mistake: :bad_time }
 expect parse("2s cut A\n\n1s end") fails BadLine { number: 3, mistake: :out_of_order }
 expect parse("1s") fails BadLine { number: 1, mistake: :bad_action }
 expect parse("1s cut") fails BadLine { number: 1, mistake: :bad_nodes }
+expect parse("1s warn") fails BadLine { number: 1, mistake: :bad_nodes }
 expect parse("1s cut A F") fails BadLine { number: 1, mistake: :bad_nodes }
 expect parse("1s reconnect A") fails BadLine { number: 1, mistake: :extra_words }
 expect parse("1s end\n2s cut A") fails BadLine { number: 2, mistake: :after_end }

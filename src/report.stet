@@ -1,6 +1,7 @@
 // Words the outcome of a run.
 import ./chart
 import ./members { NodeId, everyone, name_of }
+import ./quorum { nobody }
 import ./sim/availability { Outage }
 import ./sim/client { Score }
 import ./sim/machine { State }
@@ -24,6 +25,7 @@ fn seconds(time: Duration) -> Text { "{time.ms() / 1000}.{(time.ms() % 1000).zer
 table leeway(change: Change) -> Duration {
   :state(_, :off) or :state(:off, _) => 0s
   :isolated or :reconnected          => 0s
+  :warned or :warning_over           => 0s
   _                                  => 30ms
 }
 
@@ -66,6 +68,8 @@ fn describe(change: Change) -> Str {
     :stepped_down => "stepped down"
     :isolated => "cut off from the others"
     :reconnected => "reconnected"
+    :warned => "power warning"
+    :warning_over => "warning over"
   }
 }
 
@@ -94,12 +98,34 @@ fn summary(outcome: Outcome, baseline: Outcome) -> Text {
     row("Flushes", ["{flushes} (always flushing, for as many writes: {comparable})"]),
     row("Flushes saved", [savings(flushes, comparable)]),
     row("Mode changes", ["{to_fast} to fast and {to_careful} to careful, over all nodes"]),
+    warnings_row(outcome.events),
     row(
       "Unavailable",
       ["{downtime(outcome)} in all (always flushing: {downtime(baseline)})"] + periods,
     ),
     row("At the end", [everyone.map(id => "{name_of(id)} {outcome.states[id].name}").join(", ")]),
   ].join("")
+}
+
+// It's empty if nobody was warned.
+fn warnings_row(events: [Event]) -> Text {
+  given = events.count(event => event.change == :warned)
+  if given == 0 { return "" }
+  called_off = events.count(event => event.change == :warning_over)
+  row("Warnings", ["{given} given, {called_off} called off, {count_too_late(events)} too late"])
+}
+
+// Counts the times that a node lost power in fast mode while it was warned.
+fn count_too_late(events: [Event]) -> Int {
+  var is_warned = nobody, count = 0
+  for event in events {
+    if event.change == :state(:fast, :off) and is_warned[event.node] { count += 1 }
+    if event.change is :warned | :warning_over | :state(_, :off) {
+      is_warned[event.node] = event.change == :warned
+    }
+  }
+
+  count
 }
 
 const label_width = 15

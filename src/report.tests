@@ -63,6 +63,8 @@ const planned: List<Change> = [
   :state(:off, :recovering),
   :isolated,
   :reconnected,
+  :warned,
+  :warning_over,
 ]
 
 const some_changes = planned + [Change.state(:fast, :careful), Change.state(:recovering, :careful)]
@@ -136,4 +138,28 @@ test "the verdict says that nothing was lost only if nothing was" {
   expect verdict_of(true, 2) == stopped + "In fact no copy is left of 2 writes.\n"
   expect verdict_of(true, 0)
     == stopped + "In fact a copy of each is left, but the nodes can't know that.\n"
+}
+
+fn warnings_of(text: Str) -> Text {
+  warnings_row(simulation.run(plan.parse(text), Conditions {}, :flush_in_trouble).events)
+}
+
+test "each warning counts once, and is too late only if it lasts until a cut in fast mode" {
+  expect warnings_of("1s cut A\n1s warn A\n2s restore all") == ""
+  expect warnings_of("1s warn all\n1s warn A\n1s restore E\n1s cut A B E\n1020ms cut C")
+    == "Warnings       5 given, 1 called off, 2 too late\n"
+  expect warnings_of("1s warn A\n1s cut A\n2s restore A\n4s cut A")
+    == "Warnings       1 given, 0 called off, 1 too late\n"
+}
+
+test "warnings come in the order that they're named, and share a line only at the same time" {
+  expect timeline_of("0s cut B\n1ms warn C B A\n2ms warn E\n3ms restore C B A\n4ms end").lines()
+    == [
+      "   0.000s  . B . . .  power cut",
+      "   0.001s  A . C . .  power warning",
+      "   0.002s  . . . . E  power warning",
+      "   0.003s  . . C . .  warning over",
+      "   0.003s  . B . . .  power on, nothing forgotten",
+      "   0.003s  A . . . .  warning over",
+    ]
 }

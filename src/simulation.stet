@@ -11,7 +11,14 @@ import ./sim/referee { Referee, Violation }
 
 pub data Conditions { seed: Int = 1, rate: Rate = 50, loss: Percent = 0 }
 
-pub type Change = state(from: State, to: State) | elected | stepped_down | isolated | reconnected
+pub type Change =
+  | state(from: State, to: State)
+  | elected
+  | stepped_down
+  | isolated
+  | reconnected
+  | warned
+  | warning_over  // It was called off. One that ends in a power cut has no event of its own.
 
 pub data Event { at: Duration, node: NodeId, change: Change }
 
@@ -83,10 +90,17 @@ fn World.apply(edit self, action: Action) {
       @meter.end_wait(@now, id)
       @note_state(id, was)
     }
+    :warn(nodes) => for id in nodes {
+      was_warned = @cluster.machines[id].is_warned()
+      @cluster.warn(id)
+      @note_warning(id, was_warned)
+    }
     :restore(nodes) => for id in nodes {
       was = @cluster.machines[id].state
+      was_warned = @cluster.machines[id].is_warned()
       @cluster.restore_power(id, @now)
       @note_state(id, was)
+      @note_warning(id, was_warned)
     }
     :isolate(nodes) => @split(nodes)
     :reconnect => @split([])
@@ -150,5 +164,15 @@ fn World.note_state(edit self, id: NodeId, was: State) {
   state = @cluster.machines[id].state
   if state != was {
     @events.push(Event { at: @now, node: id, change: :state(was, state) })
+  }
+}
+
+fn World.note_warning(edit self, id: NodeId, was_warned: Bool) {
+  if @cluster.machines[id].is_warned() != was_warned {
+    @events.push(Event {
+      at: @now,
+      node: id,
+      change: if was_warned { :warning_over } else { :warned },
+    })
   }
 }

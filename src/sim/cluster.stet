@@ -18,6 +18,8 @@ pub fn Cluster.cut_power(edit self, id: NodeId) {
   @machines[id].cut_power()
 }
 
+pub fn Cluster.warn(edit self, id: NodeId) { @machines[id].warn() }
+
 pub fn Cluster.restore_power(edit self, id: NodeId, now: Duration) {
   @machines[id].restore_power(now)
 }

@@ -1,4 +1,5 @@
-// A simulated computer: a node, its memory card, and a power switch.
+// A simulated computer: a node, its memory card, a power switch, and a signal that the mains has
+// failed.
 import ../card { Card }
 import ../members { NodeId }
 import ../node { Input, Node, Output, Policy }
@@ -11,7 +12,14 @@ pub type State = off | recovering | careful | fast
 type Flushing { output: Output, done_at: Duration }
 
 // All that a power cut destroys.
-type Memory { node: Node, inbox: List<Input> = [], flushing: Flushing? = none }
+type Memory {
+  node: Node,
+  inbox: List<Input> = [],
+  flushing: Flushing? = none,
+  is_warned: Bool = false,
+  // A warning has begun since the node's last step. The node hears of it even if it's already over.
+  has_new_warning: Bool = false,
+}
 
 pub type Machine {
   id: NodeId,
@@ -29,8 +37,22 @@ pub fn Machine.new(id: NodeId, policy: Policy) -> Machine { Machine { id, policy
 
 pub fn Machine.node(self) -> read Node? { (try @memory).node }
 
+pub fn Machine.is_warned(self) -> Bool { @memory is some(memory) and memory.is_warned }
+
+pub fn Machine.warn(edit self) {
+  if edit @memory is some(memory) and not memory.is_warned {
+    memory.is_warned = true
+    memory.has_new_warning = true
+  }
+}
+
+// If the machine is still on, this only calls off its warning.
 pub fn Machine.restore_power(edit self, now: Duration) {
-  if @memory is not none { return }
+  if edit @memory is some(memory) {
+    memory.is_warned = false
+    return
+  }
+
   node = Node.boot(@id, @card, @policy, now)
   @state = state_of(node)
   @memory = Memory { node }
@@ -51,8 +73,9 @@ pub fn Machine.deliver(edit self, take input: Input) {
 pub fn Machine.run(edit self, now: Duration) -> Output? {
   edit memory = @memory else return none
   if memory.flushing is none {
-    output = memory.node.step(now, memory.inbox)
+    output = memory.node.step(now, memory.inbox, memory.is_warned or memory.has_new_warning)
     memory.inbox.clear()
+    memory.has_new_warning = false
     done_at = if output.flush is none { now } else { now + flush_time }
     memory.flushing = Flushing { output, done_at }
   }

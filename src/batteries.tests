@@ -1,0 +1,144 @@
+import random
+import ./members { everyone }
+import ./plan { Action }
+import ./simulation { Conditions }
+
+// D and E have batteries of 25 ms.
+fn expect_plan(mains: Str, expected: Str) {
+  expect with_batteries(plan.parse(mains), Batteries { life: 25ms, fitted: [3, 4] })
+    == plan.parse(expected)
+}
+
+test "a cut warns the fitted nodes, which lose power in that order when their batteries run out" {
+  expect_plan(
+    "1s cut E A D\n1025ms isolate B\n2s end",
+    "1s warn E\n1s cut A\n1s warn D\n1025ms cut E\n1025ms cut D\n1025ms isolate B\n2s end",
+  )
+}
+
+test "another cut changes nothing, a warning drains nothing, and a restore refills the battery" {
+  expect_plan("1s cut E\n1010ms cut E\n2s cut E\n3s end", "1s warn E\n1025ms cut E\n3s end")
+  expect_plan("1s warn E\n2s end", "1s warn E\n2s end")
+  expect_plan(
+    "1s cut E\n1024ms restore E\n1024ms cut E\n2s end",
+    "1s warn E\n1024ms restore E\n1024ms warn E\n1049ms cut E\n2s end",
+  )
+}
+
+test "a battery doesn't lengthen a run" {
+  expect_plan("1s cut E\n1024ms end", "1s warn E\n1024ms end")
+  expect_plan("1s cut E\n1025ms end", "1s warn E\n1025ms cut E\n1025ms end")
+}
+
+test "a battery and a step are timed by the whole millisecond at which they happen" {
+  expect_plan(
+    "1000.9ms cut E\n1025.1ms restore E\n2s end",
+    "1000.9ms warn E\n1025.1ms cut E\n1025.1ms restore E\n2s end",
+  )
+}
+
+// The rest of this file is a slow model of who has power. It counts each battery down, a
+// millisecond at a time.
+
+type Happening = warned | called_off | lost_power | powered_on
+
+type House {
+  is_on: [Bool; 5] = [true; 5],
+  is_warned: [Bool; 5] = [false; 5],
+  charge: [Duration; 5] = [0s; 5],  // What's left, if the node is on its battery.
+  on_battery: List<NodeId> = [],
+  log: List<(Duration, NodeId, Happening)> = [],
+}
+
+fn House.warn(edit self, now: Duration, id: NodeId) {
+  if @is_on[id] and not replace(edit @is_warned[id], true) { @log.push((now, id, :warned)) }
+}
+
+fn House.switch_off(edit self, now: Duration, id: NodeId) {
+  if replace(edit @is_on[id], false) { @log.push((now, id, :lost_power)) }
+  @is_warned[id] = false
+  @on_battery.retain(each => each != id)
+}
+
+fn House.follow(edit self, now: Duration, action: Action, batteries: Batteries) {
+  match action {
+    :warn(ids) => for id in ids { @warn(now, id) }
+    :cut(ids) => for id in ids {
+      if not batteries.fitted.has(id) {
+        @switch_off(now, id)
+      } else if @is_on[id] and not @on_battery.has(id) {
+        @warn(now, id)
+        @on_battery.push(id)
+        @charge[id] = batteries.life
+      }
+    }
+    :restore(ids) => for id in ids {
+      if replace(edit @is_warned[id], false) { @log.push((now, id, :called_off)) }
+      if not replace(edit @is_on[id], true) { @log.push((now, id, :powered_on)) }
+      @on_battery.retain(each => each != id)
+    }
+    else => {}
+  }
+}
+
+fn model_power(mains: Plan, batteries: Batteries) -> List<(Duration, NodeId, Happening)> {
+  var house = House {}, now = 0s
+  while now - 1ms < mains.end {
+    for id in copy house.on_battery {
+      house.charge[id] -= 1ms
+      if house.charge[id] == 0s { house.switch_off(now, id) }
+    }
+
+    for step in mains.steps {
+      if now - 1ms < step.at <= now { house.follow(now, step.action, batteries) }
+    }
+
+    now += 1ms
+  }
+
+  house.log
+}
+
+// The steps are close, so that they often fall in the millisecond when a battery runs out.
+fn flickering_plan(edit rng: random.Rng) -> Plan {
+  var at = 0s, steps = List<Step>()
+  for _ in 0..rng.between(0, 60) {
+    at += 250us * rng.below(12)
+    nodes = rng.sample(everyone, rng.between(1, 5))
+    action: Action = match rng.below(4) {
+      0 => :warn(nodes)
+      1 => :restore(nodes)
+      else => :cut(nodes)
+    }
+
+    steps.push(Step { at, action })
+  }
+
+  Plan { steps, end: at + 250us * rng.below(40) }
+}
+
+test "whatever the plan, a run's warnings, cuts and restarts are exactly the model's" (seed: Int) {
+  var rng = random.new(seed)
+  mains = flickering_plan(edit rng)
+  batteries = Batteries {
+    life: 1ms * rng.between(1, 9),
+    fitted: rng.sample(everyone, rng.between(1, 5)),
+  }
+
+  chosen = with_batteries(mains, batteries)
+  expect (chosen.steps.map(step => step.at) + [mains.end]).is_sorted() and chosen.end == mains.end
+  outcome = simulation.run(chosen, Conditions {}, each(:flush_in_trouble, :always_flush))
+  seen = outcome.events.filter_map(event => {
+    happening: Happening = match event.change {
+      :warned => :warned
+      :warning_over => :called_off
+      :state(_, :off) => :lost_power
+      :state(:off, _) => :powered_on
+      else => return none
+    }
+
+    (event.at, event.node, happening)
+  })
+
+  expect seen == model_power(mains, batteries)
+}

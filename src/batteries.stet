@@ -1,11 +1,27 @@
 // Batteries. Who has power depends on the plan alone, so they're worked into it before it runs: a
 // fitted node's cut becomes a warning, and then a cut when its battery runs out.
-import ./members { NodeId }
+import ./members { NodeId, name_of }
 import ./plan { Plan, Step }
 import ./quorum { Group, nobody }
 
 pub type BatteryLife = Duration
   where 1ms <= it <= 24h and it == 1ms * it.ms(), "has to be whole milliseconds, from 1ms to 24h"
+
+// The nodes that have a battery, as in `D,E` or `all`.
+pub data Fitted { nodes: List<NodeId> }
+
+pub Fitted is Shown {
+  fn text(self) -> Text { @nodes.map(id => name_of(id)).join(",") }
+}
+
+pub Fitted is FromText {
+  misfit = "has to be `all`, or names from A to E with commas between them"
+
+  fn read(text: Str) -> Fitted? {
+    nodes = plan.parse_nodes(text.split(',').list()) catch _ { return none }
+    Fitted { nodes }
+  }
+}
 
 pub data Batteries { life: BatteryLife, fitted: List<NodeId> }
 

@@ -1,7 +1,9 @@
 // flushsim: drives the simulated cluster, and prints what happened.
 import cli
 import io
+import ./batteries { Batteries, BatteryLife, Fitted, with_batteries }
 import ./demos { Demo }
+import ./members { everyone }
 import ./plan { Plan }
 import ./report
 import ./sim/client { Rate }
@@ -11,11 +13,13 @@ import ./storm { AtOnce, storm_plan }
 
 // Simulates five nodes that commit from memory, and flush when trouble starts.
 data Options {
-  seed: Int = 1,      // the same seed gives the same run
-  rate: Rate = 50,    // writes a second
-  loss: Percent = 0,  // the percentage of messages that the network loses
+  seed: Int = 1,          // the same seed gives the same run
+  rate: Rate = 50,        // writes a second
+  loss: Percent = 0,      // the percentage of messages that the network loses
+  battery: BatteryLife?,  // a cut warns a node, which then runs for this long (1ms to 24h)
+  fitted: Fitted?,        // the nodes that have a battery, such as D,E (all by default)
   command: Command,
-}
+} where fitted is none or battery is not none, "--fitted needs --battery"
 
 type Command =
   | demo(name: Demo)           // calm, staggered, simultaneous, blackout or split
@@ -29,7 +33,10 @@ data Storm {
   at_once: AtOnce = 3,   // the most machines that lose power at the same instant
 }
 
-Options is cli.Cli { command as "COMMAND" }
+Options is cli.Cli {
+  battery as "--battery TIME", fitted as "--fitted NODES", command as "COMMAND"
+}
+
 Storm is cli.Cli { length as "--for TIME" }
 
 fn read_plan(path: Path?) -> Plan {
@@ -38,11 +45,14 @@ fn read_plan(path: Path?) -> Plan {
 }
 
 fn choose_plan(options: Options) -> Plan {
-  match options.command {
+  mains = match options.command {
     :run(file) => read_plan(file.path())
     :demo(demo) => demo.plan()
     :storm(storm) => storm_plan(options.seed, storm.length, storm.at_once)
   }
+
+  life = options.battery else return mains
+  with_batteries(mains, Batteries { life, fitted: options.fitted?.nodes else everyone })
 }
 
 fn simulate_and_report(chosen: Plan, conditions: Conditions) -> Text {

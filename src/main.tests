@@ -135,3 +135,59 @@ test "a warning saves the cluster from a blackout, unless it has crashed already
     expect_warnings("recovering.out", "{crash}\n{again}\n3400ms end")
   })
 }
+
+test "a blackout takes two batteries that outlast a flush" with scenarios {
+  with_tool(() => {
+    blackout = "2100ms cut all\n3000ms end"
+    expect_warnings("too-late.out", blackout, "--rate 1 --battery 10ms")
+    expect_warnings("one-battery.out", blackout, "--rate 1 --battery 25ms --fitted e")
+    expect_warnings(
+      "two-batteries.out",
+      "2100ms cut all\n3000ms restore D E\n3100ms end",
+      "--rate 1 --battery 11ms --fitted D,E",
+    )
+  })
+}
+
+test "a battery runs from the first cut until it's empty or restored" with scenarios {
+  with_tool(() => {
+    first = "1000ms cut all\n1200ms cut D\n1400ms restore A B\n1500ms restore C"
+    second = "1600ms warn B\n1700ms cut A\n1800ms cut B"
+    expect_warnings("refilled.out", "{first}\n{second}\n2250ms end", "--loss 100 --battery 500ms")
+  })
+}
+
+test "a demo and a storm take batteries too, and so does the cluster that always flushes"
+    with scenarios {
+  with_tool(() => {
+    expect run_command("demo blackout --battery 25ms --fitted d,E").stdout
+      .ends_with("\nNo acknowledged write was lost.\n")
+    expect run_command("demo blackout --battery 24h --fitted all").stdout
+      .contains("Unavailable    0.188s in all (always flushing: 0.188s)")
+    expect run_command("demo calm --battery 1ms") == run_command("demo calm")
+    chosen = with_batteries(storm_plan(7, 20s, 5), Batteries { life: 1s, fitted: everyone })
+    expect run_command("storm --for 20s --seed 7 --at-once 5 --battery 1s").stdout
+      == simulate_and_report(chosen, Conditions { seed: 7 })
+  })
+}
+
+test "bad batteries are refused" with scenarios {
+  with_tool(() => {
+    expect run_command("demo blackout --fitted {each("D,E", "all")}")
+      == refusal("--fitted needs --battery (see --help)")
+    for life in ["0ms", "999us", "1.5ms", "24h1ms", "-1s", "25", "soon", ""] {
+      expect run_command("demo blackout --battery={life}").exit_code == 2
+    }
+
+    for names in ["F", "D,", ",", "DE", "all,A", ""] {
+      expect run_command("demo blackout --battery 1s --fitted={names}").exit_code == 2
+    }
+  })
+}
+
+test "the help names the warn step and the options for batteries" with scenarios {
+  with_tool(() => {
+    help = run_command("--help").stdout
+    expect ["warn A B", "--battery TIME", "--fitted NODES"].all(form => help.contains(form))
+  })
+}

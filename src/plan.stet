@@ -74,7 +74,7 @@ fn parse_action(words: [Str]) -> Action? {
   }
 }
 
-fn parse_nodes(words: [Str]) -> List<NodeId> {
+pub fn parse_nodes(words: [Str]) -> List<NodeId> {
   if words is ["all"] { return everyone }
   if words.is_empty() { fail Mistake.bad_nodes }
   var ids = List<NodeId>()

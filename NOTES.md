@@ -1,7 +1,12 @@
 # Notes
 
 ## Open questions about the spec
-None.
+- **Does rule 11 cover a node that a split hid from the leader for part of the 100 ms?** It's taken
+  not to. Such a node can't hear of the warning, and flushes only when it misses heartbeats. So if it's
+  cut off just after the warning, and comes back just as the 100 ms end, it can still be flushing. With
+  `700ms warn C`, `730ms isolate E` and `800ms reconnect` at `--rate 1000`, E is careful at 811 ms.
+  Closing that gap in every case would take nodes that send while they flush, or a limit on silence
+  that's under 70 ms, which would change runs with no warning.
 
 ## Rules that must always hold
 1. A write is acknowledged from memory only when more than a bare majority holds it: four of five.

@@ -1,6 +1,6 @@
 // An adversary that's far harsher than the simulator. It freezes clocks, holds messages back for as
-// long as it likes, replays them, and cuts the power at any step. The referee judges all that
-// follows.
+// long as it likes, replays them, and cuts the power or warns of it at any step. The referee
+// judges all that follows.
 import random
 import ../entries { Entry, end_of }
 import ../members { member_count }
@@ -10,6 +10,7 @@ import ../quorum { Confirmed }
 
 type Adversary {
   rng: random.Rng,
+  gives_warnings: Bool = false,
   cluster: Cluster = Cluster(:flush_in_trouble),
   clocks: [Duration; member_count] = [0s; member_count],
   in_flight: List<Message> = [],
@@ -31,10 +32,19 @@ fn Adversary.run(edit self, group: [NodeId], steps: Int) {
 
     for id in group {
       @clocks[id] += 10ms
+      if @gives_warnings and steps < 100 { @flicker(id) }  // The long runs let it reach fast mode.
       output = @cluster.run(id, @clocks[id]) else continue
       @in_flight.extend(output.messages)
       @acks.extend(output.acks)
     }
+  }
+}
+
+// Starts and ends warnings, some of which are over before the node takes a step.
+fn Adversary.flicker(edit self, id: NodeId) {
+  if @rng.chance(0.1) { @cluster.warn(id) }
+  if @cluster.machines[id].is_warned() and @rng.chance(0.3) {
+    @cluster.restore_power(id, @clocks[id])
   }
 }
 
@@ -116,8 +126,8 @@ fn Adversary.count_intact(self) -> Int {
 }
 
 // Plays one game, and then leaves the cluster in peace.
-fn play(seed: Int) -> Adversary {
-  var adversary = Adversary { rng: random.new(seed) }
+fn play(seed: Int, gives_warnings: Bool = false) -> Adversary {
+  var adversary = Adversary { rng: random.new(seed), gives_warnings }
   for _ in 0..4 {
     adversary.restore_all()
     adversary.run(everyone, 100)
@@ -141,6 +151,10 @@ test "no schedule breaks a rule, and writes resume if two nodes have forgotten n
   seed: Int,
 ) {
   _ = play(seed)
+}
+
+test "that holds with warnings too, however short or late" (seed: Int) {
+  _ = play(seed, gives_warnings: true)
 }
 
 test "the adversary reaches both kinds of commit, many terms, and clusters that stay stopped" {

@@ -137,6 +137,18 @@ pub fn Node.step(edit self, now: Duration, inputs: [Input], is_warned: Bool = fa
   claim if @is_leader() and @policy == :always_flush { @mode() == :careful }
   claim if @is_leader() and has_lost_one(old @contact(), @contact()) { @mode() == :careful }
 
+  // A warned node isn't in fast mode. Unless it's recovering, a power cut can take nothing from it.
+  claim if is_warned { @mode() == :careful }
+  claim if is_warned and not @is_recovering() {
+    @card.header.mark is none and @log.is_prefix_of(@card.log)
+  }
+
+  // It tells of its warning in all that it sends, and a leader that hears of one turns careful.
+  claim every message in result.messages { message.is_warned == is_warned }
+  claim if @is_leader() and inputs.any(input => is_warning(input, old @header.term)) {
+    @mode() == :careful
+  }
+
   // A node that hasn't recovered only asks questions, and only an answer can end that.
   claim if @is_recovering() {
     result.acks.is_empty() and every message in result.messages { message.body is :ask(_) }
@@ -153,6 +165,13 @@ pub fn Node.step(edit self, now: Duration, inputs: [Input], is_warned: Bool = fa
     invariant every message in messages { was_said(trail.moves, message) }
     invariant if has_lost_one(old @contact(), @contact()) { @is_troubled(now) }
     invariant every message in messages { message.body is not :accepted(_) }
+    invariant @is_warned == is_warned
+      and every message in messages { message.is_warned == is_warned }
+    invariant if @header.term != old @header.term
+        or inputs[..at].any(each => is_warning(each, old @header.term)) {
+      @is_troubled(now)
+    }
+
     invariant if @is_recovering() { messages.is_empty() }
     invariant if old @is_recovering() and not inputs[..at].any(each => is_answer(each)) {
       @is_recovering()
@@ -188,7 +207,13 @@ fn Node.handle(edit self, now: Duration, input: Input) -> Message? {
   claim is_explained(old @contact(), @contact(), [input], now)
   claim if old @is_troubled(now) or has_lost_one(old @contact(), @contact()) { @is_troubled(now) }
 
-  // A follower takes its mode from its leader.
+  claim if @header.term != old @header.term or is_warning(input, old @header.term) {
+    @is_troubled(now)
+  }
+
+  claim if result is some(reply) { reply.is_warned == @is_warned }
+
+  // A follower takes its mode from its leader, though a warning overrules that before the flush.
   claim if input is :message(message)
       and message.body is :append(append)
       and message.term == @header.term {
@@ -280,6 +305,7 @@ fn Node.watch_clock(edit self, now: Duration) {
   claim @is_recovering() == old @is_recovering() and @card == old @card
   claim if @mode() == :fast { is_in_touch(@contact(), now) }
   claim is_current(@contact(), now) and is_explained(old @contact(), @contact(), [], now)
+  claim if @is_warned { @mode() == :careful }
   claim if @is_leader() and @policy == :always_flush { @mode() == :careful }
   claim if @is_leader() and (old @is_troubled(now) or has_lost_one(old @contact(), @contact())) {
     @mode() == :careful
@@ -318,6 +344,7 @@ fn Node.announce(edit self, now: Duration) -> List<Message> {
   claim @confirmations() == old @confirmations()
   claim if old @is_leader() { @state() == old @state() }
   claim every message in result { is_honest(message.body, @flushed) }
+  claim every message in result { message.is_warned == @is_warned }
   claim if @is_recovering() {
     every message in result { message.body is :ask(_) }
   }
@@ -342,7 +369,9 @@ fn Node.message_to(self, to: NodeId, take body: Body) -> Message {
 }
 
 fn Node.to_all_but(self, skipped: Group, body: Body) -> List<Message> {
-  claim every message in result { identical(message.body, body) }
+  claim every message in result {
+    identical(message.body, body) and message.is_warned == @is_warned
+  }
 
   var messages = List<Message>()
   for to in 0..member_count {

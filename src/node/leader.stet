@@ -112,6 +112,7 @@ fn Node.send_appends(edit self, is_heartbeat: Bool) -> List<Message> {
   claim every message in result {
     message.from == @id
       and message.term == @header.term
+      and message.is_warned == @is_warned
       and message.body is :append(append)
       and @state().may_send(append)
       and append.mode == @mode()

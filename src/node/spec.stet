@@ -64,6 +64,10 @@ spec fn is_reply_from(input: Input, term: Term, id: NodeId) -> Bool {
     and message.body is :accepted(_)
 }
 
+spec fn is_warning(input: Input, term: Term) -> Bool {
+  input is :message(message) and message.term == term and message.is_warned
+}
+
 spec fn has_lost_one(before: Contact, after: Contact) -> Bool {
   any id in 0..5 { is_healthy(before, id) and not is_healthy(after, id) }
 }

@@ -31,6 +31,7 @@ pub type Machine {
   pub readonly state: State = :off,
   pub readonly is_leading: Bool = false,
 }
+  claim if @memory is some(memory) and memory.flushing is none { @state == state_of(memory.node) }
 
 // A new machine is switched off, and has a blank card.
 pub fn Machine.new(id: NodeId, policy: Policy) -> Machine { Machine { id, policy } }
@@ -71,6 +72,15 @@ pub fn Machine.deliver(edit self, take input: Input) {
 
 // Returns the output of a step, or none if the machine is off or still flushing.
 pub fn Machine.run(edit self, now: Duration) -> Output? {
+  // A warned machine that's run every millisecond keeps to any deadline that it's on course for.
+  claim @is_warned() == old @is_warned()
+  claim if (old self).is_free_by(now + 10ms) { @is_free_by(now + 10ms) }
+  claim every deadline: Duration {
+    if deadline < end_of_time and old @is_warned() and (old self).is_careful_by(now, deadline) {
+      @is_careful_by(now + 1ms, deadline) and (now < deadline or @state != :fast)
+    }
+  }
+
   edit memory = @memory else return none
   if memory.flushing is none {
     output = memory.node.step(now, memory.inbox, memory.is_warned or memory.has_new_warning)
@@ -94,4 +104,42 @@ pub fn Machine.run(edit self, now: Duration) -> Output? {
 
 fn state_of(node: Node) -> State {
   if node.is_recovering() { :recovering } else if node.mode() == :fast { :fast } else { :careful }
+}
+
+// A Duration stops growing at about 36,000 years, so the claims keep short of that.
+const end_of_time = 24h * 365 * 30_000
+
+// Any flush that's under way finishes by then.
+fn Machine.is_free_by(self, time: Duration) -> Bool {
+  @memory is not some(memory) or memory.flushing is not some(flushing) or flushing.done_at <= time
+}
+
+// If it's warned, it's on course to be out of fast mode by the deadline.
+spec fn Machine.is_careful_by(self, now: Duration, deadline: Duration) -> Bool {
+  memory = @memory else return false
+  is_careful = memory.node.mode() == :careful
+  if is_careful and @state != :fast { return true }
+  flushing = memory.flushing else return now + 11ms <= deadline
+  max(now, flushing.done_at + 1ms) + (if is_careful { 0ms } else { 12ms }) <= deadline
+}
+
+// The program never calls this. It runs a warned machine as the simulator does, with one list of
+// arrivals for each millisecond, so that its claim can speak of them all.
+fn state_after(machine: Machine, start: Duration, arrivals: [List<Input>]) -> State {
+  require machine.is_warned() and machine.is_free_by(start + 10ms)
+  require 0s <= start and start + 25ms < end_of_time
+
+  // Rule 10, whatever arrives, and for as long as the warning lasts.
+  claim if arrivals.size >= 25 { result != :fast }
+
+  var later = machine
+  for ms, inputs in arrivals {
+    invariant later.is_warned() and later.is_careful_by(start + 1ms * ms, start + 24ms)
+    invariant ms < 25 or later.state != :fast
+
+    for input in inputs { later.deliver(input) }
+    _ = later.run(start + 1ms * ms)
+  }
+
+  later.state
 }

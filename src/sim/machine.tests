@@ -49,6 +49,13 @@ test "a warning waits for the flush that's under way, and is acted on even if it
   expect machine.flushes == 2
 }
 
+test "the proof of the 25 ms is about a machine that really can be fast for most of them" {
+  var machine = marking_machine()
+  machine.warn()
+  states = [21, 25].map(ms => state_after(machine, 0s, List.filled(ms, List<Input>())))
+  expect states == [:fast, :careful]
+}
+
 test "a warning doesn't outlast the power, or reach a machine that's off" {
   var machine = marking_machine()
   machine.warn()

@@ -38,6 +38,8 @@ type Supply {
 
 // Returns what the nodes go through, if they have these batteries and the mains follows the plan.
 pub fn with_batteries(mains: Plan, batteries: Batteries) -> Plan {
+  claim result.end == mains.end
+
   var supply = Supply { batteries }
   for step in mains.steps {
     supply.drain_until(step.at)

@@ -395,6 +395,18 @@ test "that holds for a blackout at each millisecond around the change to fast mo
   expect outcome.lost_writes == 0 and not outcome.stays_stopped
 }
 
+test "a UPS that warns any one node 100 ms ahead is enough, if no message is lost" (
+  seed: Int,
+  rate: Rate,
+  cabled: NodeId,
+  start: u16,
+) {
+  at = 1ms * (start % 1500)
+  chosen = plan.parse("{at} warn {name_of(cabled)}\n{at + 100ms} cut all\n{at + 100ms} end")
+  outcome = run(chosen, Conditions { seed, rate }, :flush_in_trouble)
+  expect outcome.lost_writes == 0 and not outcome.stays_stopped
+}
+
 test "batteries don't make cuts that come 100 ms apart lose anything" (
   conditions: Conditions,
   life: u8,

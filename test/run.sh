@@ -15,6 +15,16 @@ printf '9m cut A B\n9m1s restore all\n10m end\n' | "$PROGRAM" run - --rate 1000 
 expect_text 'of 600000 acknowledged'
 expect_text 'No acknowledged write was lost.'
 
+# The whole house goes dark after nine minutes at that rate, and two small batteries save it.
+printf '9m cut all\n9m1s restore all\n10m end\n' |
+  "$PROGRAM" run - --rate 1000 --battery 25ms --fitted D,E > out
+expect_text '2 given, 0 called off, 0 too late'
+expect_text 'No acknowledged write was lost.'
+
+# The longest battery doesn't lengthen the run.
+printf '2s cut all\n' | "$PROGRAM" run - --battery 24h > out
+expect_text 'of 250 acknowledged'
+
 code=0
 "$PROGRAM" run missing 2> out || code=$?
 test "$code" = 2

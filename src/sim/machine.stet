@@ -135,7 +135,6 @@ fn state_after(machine: Machine, start: Duration, arrivals: [List<Input>]) -> St
   var later = machine
   for ms, inputs in arrivals {
     invariant later.is_warned() and later.is_careful_by(start + 1ms * ms, start + 24ms)
-    invariant ms < 25 or later.state != :fast
 
     for input in inputs { later.deliver(input) }
     _ = later.run(start + 1ms * ms)

@@ -1,12 +1,11 @@
 # Notes
 
 ## Open questions about the spec
-- **Does rule 11 cover a node that a split hid from the leader for part of the 100 ms?** It's taken
-  not to. Such a node can't hear of the warning, and flushes only when it misses heartbeats. So if it's
-  cut off just after the warning, and comes back just as the 100 ms end, it can still be flushing. With
-  `700ms warn C`, `730ms isolate E` and `800ms reconnect` at `--rate 1000`, E is careful at 811 ms.
-  Closing that gap in every case would take nodes that send while they flush, or a limit on silence
-  that's under 70 ms, which would change runs with no warning.
+- **Should a grace be allowed to use up the battery?** It's taken not to, since that would break rule
+  10: with `--battery 1s --grace 1s`, a blackout would find all five in fast mode, and lose writes. So
+  if two or more nodes have batteries of 25ms or more, a grace ends early when 25 ms of battery is left.
+  Rule 10 promises nothing of one battery, or of shorter ones, so those get the whole grace, even if
+  the node then loses power with no warning.
 
 ## Rules that must always hold
 1. A write is acknowledged from memory only when more than a bare majority holds it: four of five.
@@ -23,12 +22,16 @@
    touch, and add up to the total.
 9. Measuring disturbs nothing: not the timeline, the writes, the flushes or the verdict.
 10. A node that has been warned for 25 ms isn't in fast mode. So with batteries of 25ms or more on any
-    two nodes, no plan loses an acknowledged write or stops the cluster for good, at any loss.
+    two nodes, no plan loses an acknowledged write or stops the cluster for good, at any loss and with
+    any grace.
 11. If no message is lost, then once a warned node that isn't recovering has been able to reach the
-    leader for 100 ms, every node that the leader can reach is out of fast mode, and stays out while
-    that lasts.
+    leader for 100 ms, every node that the leader could reach throughout is out of fast mode, and stays
+    out while that lasts. One that a split hid for part of that time gets 140 ms.
 12. No warning, however short or late, lets a node vote before it has recovered, or the cluster carry
     on without an acknowledged write.
+13. A node loses power at the same moment with a grace as without one.
+14. A cut that's over before its node is warned or loses power costs no flush and no write.
+15. A run with a grace of 0ms prints exactly what it does with no grace: a cut warns at once.
 
 ## Rules that the owner has settled
 - Four of five is enough for fast mode. Losing any member makes everyone flush, and the cluster returns
@@ -84,8 +87,11 @@
   when it finds the last warning over, or has heard nothing from that node for over 70 ms.
 - A warned node that has no leader, and gets a heartbeat from an earlier term, tells everyone of its own
   term at once. So that leader steps down.
-- Batteries run out ahead of that millisecond's steps, in the order that they started. `end` is a step
-  too, so a battery that runs out just as the plan ends is shown as a power cut. A later one isn't.
-- Cutting a fitted node that's already warned starts its battery, and isn't a second warning.
+- Graces end and batteries run out ahead of that millisecond's steps, in the order of their cuts. `end`
+  is a step too, so one that's due just as the plan ends is shown. A later one isn't.
+- If a node's grace ends just as its battery runs out, it's warned and then loses power.
+- Cutting a fitted node that's already warned starts its battery, and isn't a second warning. Nor is
+  the end of its grace.
+- `--grace 0ms` needs `--battery` too.
 - `--fitted` takes names as a plan does, but between commas. So a name may be repeated, and `all` has
   to stand alone, in lower case.

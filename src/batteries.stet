@@ -1,11 +1,15 @@
 // Batteries. Who has power depends on the plan alone, so they're worked into it before it runs: a
-// fitted node's cut becomes a warning, and then a cut when its battery runs out.
+// fitted node's cut becomes a warning when its grace ends, and a cut when its battery runs out.
 import ./members { NodeId, name_of }
 import ./plan { Plan, Step }
 import ./quorum { Group, nobody }
 
 pub type BatteryLife = Duration
   where 1ms <= it <= 24h and it == 1ms * it.ms(), "has to be whole milliseconds, from 1ms to 24h"
+
+// How long a node on its battery carries on before it's warned.
+pub type Grace = Duration
+  where 0ms <= it <= 24h and it == 1ms * it.ms(), "has to be whole milliseconds, from 0ms to 24h"
 
 // The nodes that have a battery, as in `D,E` or `all`.
 pub data Fitted { nodes: List<NodeId> }
@@ -23,16 +27,17 @@ pub Fitted is FromText {
   }
 }
 
-pub data Batteries { life: BatteryLife, fitted: List<NodeId> }
+pub data Batteries { life: BatteryLife, fitted: List<NodeId>, grace: Grace = 0ms }
 
-// A battery that's in use.
-type Drain { node: NodeId, empty_at: Duration }
+// A cut starts these, and a restore stops them.
+type Timer { node: NodeId, kind: TimerKind, ends_at: Duration }
+type TimerKind = grace | battery
 
 type Supply {
   batteries: Batteries,
   is_off: Group = nobody,
-  // In the order that they started, which is the order that they run out.
-  drains: List<Drain> = [],
+  // In the order that they end. Those that end together are in the order that they started.
+  timers: List<Timer> = [],
   steps: List<Step> = [],
 }
 
@@ -53,12 +58,20 @@ pub fn with_batteries(mains: Plan, batteries: Batteries) -> Plan {
 // A step happens at the next whole millisecond.
 fn rounded_up(time: Duration) -> Duration { 1ms * time.micros().ceil_div(1000) }
 
-// Cuts the nodes whose batteries run out ahead of a step at this time.
+// Ends the graces and the batteries that run out ahead of a step at this time.
 fn Supply.drain_until(edit self, time: Duration) {
-  while @drains.first() is some(drain) and drain.empty_at <= rounded_up(time) {
-    @steps.push(Step { at: min(drain.empty_at, time), action: :cut([drain.node]) })
-    @is_off[drain.node] = true
-    _ = @drains.remove(0)
+  while @timers.first() is some(timer) and timer.ends_at <= rounded_up(time) {
+    at = min(timer.ends_at, time)
+    match timer.kind {
+      // This does nothing to a node that's already warned, or whose battery ran out first.
+      :grace => @steps.push(Step { at, action: :warn([timer.node]) })
+      :battery => {
+        @steps.push(Step { at, action: :cut([timer.node]) })
+        @is_off[timer.node] = true
+      }
+    }
+
+    _ = @timers.remove(0)
   }
 }
 
@@ -70,7 +83,7 @@ fn Supply.apply(edit self, step: Step) {
 
   if step.action is :restore(nodes) {
     for node in nodes { @is_off[node] = false }
-    @drains.retain(drain => not nodes.has(drain.node))
+    @timers.retain(timer => not nodes.has(timer.node))
   }
 
   @steps.push(step)
@@ -79,8 +92,15 @@ fn Supply.apply(edit self, step: Step) {
 fn Supply.cut(edit self, at: Duration, node: NodeId) {
   if not @batteries.fitted.has(node) {
     @steps.push(Step { at, action: :cut([node]) })
-  } else if not @is_off[node] and not @drains.any(drain => drain.node == node) {
-    @steps.push(Step { at, action: :warn([node]) })
-    @drains.push(Drain { node, empty_at: rounded_up(at) + @batteries.life })
+  } else if not @is_off[node] and not @timers.any(timer => timer.node == node) {
+    grace = @batteries.grace
+    if grace == 0ms {
+      @steps.push(Step { at, action: :warn([node]) })
+    } else {
+      @timers.push(Timer { node, kind: :grace, ends_at: rounded_up(at) + grace })
+    }
+
+    @timers.push(Timer { node, kind: :battery, ends_at: rounded_up(at) + @batteries.life })
+    @timers.sort_by(timer => timer.ends_at)
   }
 }

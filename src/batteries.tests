@@ -3,9 +3,9 @@ import ./members { everyone }
 import ./plan { Action }
 import ./simulation { Conditions }
 
-// D and E have batteries of 25 ms.
-fn expect_plan(mains: Str, expected: Str) {
-  expect with_batteries(plan.parse(mains), Batteries { life: 25ms, fitted: [3, 4] })
+// D and E have batteries.
+fn expect_plan(mains: Str, expected: Str, life: BatteryLife = 25ms, grace: Grace = 0ms) {
+  expect with_batteries(plan.parse(mains), Batteries { life, fitted: [3, 4], grace })
     == plan.parse(expected)
 }
 
@@ -34,6 +34,49 @@ test "a battery and a step are timed by the whole millisecond at which they happ
   expect_plan(
     "1000.9ms cut E\n1025.1ms restore E\n2s end",
     "1000.9ms warn E\n1025.1ms cut E\n1025.1ms restore E\n2s end",
+  )
+}
+
+fn expect_graced_plan(mains: Str, expected: Str) {
+  expect_plan(mains, expected, life: 1s, grace: 600ms)
+}
+
+test "a grace puts off a fitted node's warning, and another cut doesn't restart it" {
+  expect_graced_plan(
+    "1s cut E A\n1500ms cut E\n3s end",
+    "1s cut A\n1600ms warn E\n2s cut E\n3s end",
+  )
+}
+
+test "a restore within the grace leaves no warning, and the next cut gets a whole grace" {
+  expect_graced_plan(
+    "1s cut E\n1599ms restore E\n1599ms cut E\n2500ms end",
+    "1599ms restore E\n2199ms warn E\n2500ms end",
+  )
+}
+
+test "graces and batteries end ahead of a millisecond's steps, in the order of their cuts" {
+  expect_graced_plan(
+    "1s cut E D\n1600ms restore E\n1700ms end",
+    "1600ms warn E\n1600ms warn D\n1600ms restore E\n1700ms end",
+  )
+  expect_graced_plan(
+    "1s cut E\n1400ms cut D\n2s warn A\n2s end",
+    "1600ms warn E\n2s cut E\n2s warn D\n2s warn A\n2s end",
+  )
+}
+
+test "a grace doesn't lengthen a run" {
+  expect_graced_plan("1s cut E\n1599ms end", "1599ms end")
+  expect_graced_plan("1s cut E\n1600ms end", "1600ms warn E\n1600ms end")
+}
+
+test "a grace that ends just as its battery runs out still warns" {
+  expect_plan(
+    "1s cut E D\n2s end",
+    "1005ms warn E\n1005ms cut E\n1005ms warn D\n1005ms cut D\n2s end",
+    life: 5ms,
+    grace: 5ms,
   )
 }
 
@@ -67,7 +110,7 @@ fn House.follow(edit self, now: Duration, action: Action, batteries: Batteries) 
       if not batteries.fitted.has(id) {
         @switch_off(now, id)
       } else if @is_on[id] and not @on_battery.has(id) {
-        @warn(now, id)
+        if batteries.grace == 0s { @warn(now, id) }
         @on_battery.push(id)
         @charge[id] = batteries.life
       }
@@ -86,6 +129,7 @@ fn model_power(mains: Plan, batteries: Batteries) -> List<(Duration, NodeId, Hap
   while now - 1ms < mains.end {
     for id in copy house.on_battery {
       house.charge[id] -= 1ms
+      if batteries.life - house.charge[id] == batteries.grace { house.warn(now, id) }
       if house.charge[id] == 0s { house.switch_off(now, id) }
     }
 
@@ -123,6 +167,7 @@ test "whatever the plan, a run's warnings, cuts and restarts are exactly the mod
   batteries = Batteries {
     life: 1ms * rng.between(1, 9),
     fitted: rng.sample(everyone, rng.between(1, 5)),
+    grace: each(0ms, 1ms * rng.between(1, 9)),
   }
 
   chosen = with_batteries(mains, batteries)

@@ -1,6 +1,6 @@
 // Batteries. Who has power depends on the plan alone, so they're worked into it before it runs: a
 // fitted node's cut becomes a warning when its grace ends, and a cut when its battery runs out.
-import ./members { NodeId, name_of }
+import ./members { NodeId, everyone, name_of }
 import ./plan { Plan, Step }
 import ./quorum { Group, nobody }
 
@@ -28,6 +28,25 @@ pub Fitted is FromText {
 }
 
 pub data Batteries { life: BatteryLife, fitted: List<NodeId>, grace: Grace = 0ms }
+
+// A node that has been warned for this long isn't in fast mode.
+const time_to_heed = 25ms
+
+// Two batteries that last that long mustn't lose a write (rule 10 in NOTES.md), so their grace ends
+// early if it would leave them less.
+fn Batteries.time_to_warning(self) -> Duration {
+  spec has_two = everyone.any(a => everyone.any(b => a != b and @fitted.has(a) and @fitted.has(b)))
+
+  // Such batteries always have 25 ms left at the warning.
+  claim if has_two and @life >= 25ms { result + 25ms <= @life }
+
+  // A grace is never lengthened, and is only shortened as far as that takes.
+  claim 0ms <= result <= @grace
+  claim result == @grace or (has_two and result + 25ms == @life)
+
+  if @life < time_to_heed or everyone.count(id => @fitted.has(id)) < 2 { return @grace }
+  min(@grace, @life - time_to_heed)
+}
 
 // A cut starts these, and a restore stops them.
 type Timer { node: NodeId, kind: TimerKind, ends_at: Duration }
@@ -93,7 +112,7 @@ fn Supply.cut(edit self, at: Duration, node: NodeId) {
   if not @batteries.fitted.has(node) {
     @steps.push(Step { at, action: :cut([node]) })
   } else if not @is_off[node] and not @timers.any(timer => timer.node == node) {
-    grace = @batteries.grace
+    grace = @batteries.time_to_warning()
     if grace == 0ms {
       @steps.push(Step { at, action: :warn([node]) })
     } else {

@@ -80,6 +80,21 @@ test "a grace that ends just as its battery runs out still warns" {
   )
 }
 
+test "with two batteries of 25 ms or more, a grace ends when only 25 ms is left" {
+  mains = "1s cut E A\n3s end"
+  expect_plan(mains, "1s cut A\n1974ms warn E\n2s cut E\n3s end", life: 1s, grace: 974ms)
+  grace = each(975ms, 976ms, 1s, 24h)
+  expect_plan(mains, "1s cut A\n1975ms warn E\n2s cut E\n3s end", life: 1s, grace)
+  expect_plan(mains, "1s warn E\n1s cut A\n1025ms cut E\n3s end", life: 25ms, grace)
+}
+
+test "one battery, or shorter ones, get the whole grace" {
+  expect_plan("1s cut E\n2s end", "1023ms warn E\n1024ms cut E\n2s end", life: 24ms, grace: 23ms)
+  alone = Batteries { life: 1s, fitted: [4], grace: 999ms }
+  expect with_batteries(plan.parse("1s cut E\n3s end"), alone)
+    == plan.parse("1999ms warn E\n2s cut E\n3s end")
+}
+
 // The rest of this file is a slow model of who has power. It counts each battery down, a
 // millisecond at a time.
 
@@ -97,6 +112,12 @@ fn House.warn(edit self, now: Duration, id: NodeId) {
   if @is_on[id] and not replace(edit @is_warned[id], true) { @log.push((now, id, :warned)) }
 }
 
+fn House.warn_if_due(edit self, now: Duration, id: NodeId, batteries: Batteries) {
+  is_grace_over = batteries.life - @charge[id] == batteries.grace
+  is_last_chance = batteries.fitted.size >= 2 and @charge[id] == 25ms
+  if is_grace_over or is_last_chance { @warn(now, id) }
+}
+
 fn House.switch_off(edit self, now: Duration, id: NodeId) {
   if replace(edit @is_on[id], false) { @log.push((now, id, :lost_power)) }
   @is_warned[id] = false
@@ -110,9 +131,9 @@ fn House.follow(edit self, now: Duration, action: Action, batteries: Batteries) 
       if not batteries.fitted.has(id) {
         @switch_off(now, id)
       } else if @is_on[id] and not @on_battery.has(id) {
-        if batteries.grace == 0s { @warn(now, id) }
         @on_battery.push(id)
         @charge[id] = batteries.life
+        @warn_if_due(now, id, batteries)
       }
     }
     :restore(ids) => for id in ids {
@@ -129,7 +150,7 @@ fn model_power(mains: Plan, batteries: Batteries) -> List<(Duration, NodeId, Hap
   while now - 1ms < mains.end {
     for id in copy house.on_battery {
       house.charge[id] -= 1ms
-      if batteries.life - house.charge[id] == batteries.grace { house.warn(now, id) }
+      house.warn_if_due(now, id, batteries)
       if house.charge[id] == 0s { house.switch_off(now, id) }
     }
 
@@ -165,7 +186,7 @@ test "whatever the plan, a run's warnings, cuts and restarts are exactly the mod
   var rng = random.new(seed)
   mains = flickering_plan(edit rng)
   batteries = Batteries {
-    life: 1ms * rng.between(1, 9),
+    life: each(0ms, 21ms) + 1ms * rng.between(1, 9),
     fitted: rng.sample(everyone, rng.between(1, 5)),
     grace: each(0ms, 1ms * rng.between(1, 9)),
   }

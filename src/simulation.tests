@@ -395,6 +395,32 @@ test "that holds for a blackout at each millisecond around the change to fast mo
   expect outcome.lost_writes == 0 and not outcome.stays_stopped
 }
 
+test "it holds with any grace, even one that's as long as the batteries or longer" (
+  conditions: Conditions,
+  spare: u8,
+) {
+  var rng = random.new(conditions.seed)
+  life = 25ms + 1ms * spare
+  batteries = Batteries {
+    life,
+    fitted: rng.sample(everyone, rng.between(2, 5)),
+    grace: each(1ms * rng.below(life.ms()), life, 24h),
+  }
+
+  chosen = with_batteries(warning_plan(conditions.seed), batteries)
+  outcome =
+    run(chosen, Conditions { ..conditions, loss: each(0, conditions.loss / 4) }, :flush_in_trouble)
+  expect outcome.lost_writes == 0 and not outcome.stays_stopped
+}
+
+test "and when such a grace ends at each millisecond around the change to fast mode" {
+  mains = plan.parse("{1ms * each(615..665)} cut all\n800ms end")
+  batteries = Batteries { life: 100ms, fitted: each(everyone, [0, 1], [3, 4]), grace: 99ms }
+  outcome =
+    run(with_batteries(mains, batteries), Conditions { rate: each(1, 1000) }, :flush_in_trouble)
+  expect outcome.lost_writes == 0 and not outcome.stays_stopped
+}
+
 test "a UPS that warns any one node 100 ms ahead is enough, if no message is lost" (
   seed: Int,
   rate: Rate,

@@ -1,7 +1,7 @@
 // flushsim: drives the simulated cluster, and prints what happened.
 import cli
 import io
-import ./batteries { Batteries, BatteryLife, Fitted, with_batteries }
+import ./batteries { Batteries, BatteryLife, Fitted, Grace, with_batteries }
 import ./demos { Demo }
 import ./members { everyone }
 import ./plan { Plan }
@@ -18,8 +18,11 @@ data Options {
   loss: Percent = 0,      // the percentage of messages that the network loses
   battery: BatteryLife?,  // a cut warns a node, which then runs for this long (1ms to 24h)
   fitted: Fitted?,        // the nodes that have a battery, such as D,E (all by default)
+  grace: Grace?,          // a cut waits up to this long to warn (0ms to 24h, 0ms by default)
   command: Command,
-} where fitted is none or battery is not none, "--fitted needs --battery"
+}
+  where fitted is none or battery is not none, "--fitted needs --battery",
+    grace is none or battery is not none, "--grace needs --battery"
 
 type Command =
   | demo(name: Demo)           // calm, staggered, simultaneous, blackout or split
@@ -34,7 +37,10 @@ data Storm {
 }
 
 Options is cli.Cli {
-  battery as "--battery TIME", fitted as "--fitted NODES", command as "COMMAND"
+  battery as "--battery TIME",
+  fitted as "--fitted NODES",
+  grace as "--grace TIME",
+  command as "COMMAND"
 }
 
 Storm is cli.Cli { length as "--for TIME" }
@@ -52,7 +58,8 @@ fn choose_plan(options: Options) -> Plan {
   }
 
   life = options.battery else return mains
-  with_batteries(mains, Batteries { life, fitted: options.fitted?.nodes else everyone })
+  fitted = options.fitted?.nodes else everyone
+  with_batteries(mains, Batteries { life, fitted, grace: options.grace else 0ms })
 }
 
 fn simulate_and_report(chosen: Plan, conditions: Conditions) -> Text {

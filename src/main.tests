@@ -117,10 +117,13 @@ test "a long wait and a lost majority that overlap are one period" with scenario
 
 const warning_reports = embed "../test/warnings/"
 
-fn expect_warnings(name: Str, steps: Str, options: Str = "--rate 1") {
+fn warning_report(name: Str) -> CommandResult {
   (_, expected) = warning_reports.first_where(file => file.0 == name) else panic("it's there")
-  expect run_command("run - {options}", input: steps)
-    == CommandResult { stdout: expected.utf8_lossy() }
+  CommandResult { stdout: expected.utf8_lossy() }
+}
+
+fn expect_warnings(name: Str, steps: Str, options: Str = "--rate 1") {
+  expect run_command("run - {options}", input: steps) == warning_report(name)
 }
 
 test "a warning saves the cluster from a blackout, unless it has crashed already" with scenarios {
@@ -185,9 +188,76 @@ test "bad batteries are refused" with scenarios {
   })
 }
 
+test "a short cut is sat out, and a longer one warns when its grace ends" with scenarios {
+  with_tool(() => {
+    expect_warnings("sat-out.out", "10s cut all\n70s restore all", "--battery 5m --grace 2m")
+    expect run_command("demo blackout --battery 1s --grace 600ms")
+      == warning_report("grace-ends.out")
+  })
+}
+
+test "a grace runs from the first cut until it's over, restored or overtaken by a warning"
+    with scenarios {
+  with_tool(() => {
+    first = "1s cut D E\n1500ms cut E\n1999ms restore D\n2s restore E"
+    expect_warnings(
+      "grace-restored.out",
+      "{first}\n3s cut D\n4500ms restore D\n6s end",
+      "--battery 10s --grace 1s --fitted D,E",
+    )
+    expect_warnings(
+      "grace-warned.out",
+      "1s cut C E\n1200ms warn C\n4s restore all\n5s cut D\n5900ms end",
+      "--battery 2s --grace 1s --fitted C,D",
+    )
+    expect_warnings(
+      "grace-order.out",
+      "1s cut E\n1500ms cut D B\n2s warn A\n2400ms end",
+      "--battery 1s --grace 500ms",
+    )
+  })
+}
+
+test "with no grace, or 0ms, a cut warns at once" with scenarios {
+  with_tool(() => {
+    options = "--battery 5ms --fitted D,E{each("", " --grace 0ms")}"
+    expect_warnings("no-grace.out", "1s cut E A D\n2s restore all\n3s end", options)
+  })
+}
+
+test "a storm takes a grace, and too long a grace doesn't lose a blackout's writes" with scenarios {
+  with_tool(() => {
+    batteries = Batteries { life: 1s, fitted: everyone, grace: 500ms }
+    expect run_command("storm --for 20s --seed 7 --battery 1s --grace 500ms").stdout
+      == simulate_and_report(with_batteries(storm_plan(7, 20s, 3), batteries), Conditions {
+        seed: 7,
+      })
+
+    blackout = run_command("demo blackout --battery 1s --grace 24h").stdout
+    expect blackout.contains("5.975s  A B C D E  power warning")
+    expect blackout.ends_with("\nNo acknowledged write was lost.\n")
+  })
+}
+
+test "a bad grace is refused" with scenarios {
+  with_tool(() => {
+    for grace in ["0ms", "1s"] {
+      expect run_command("demo calm --grace {grace}")
+        == refusal("--grace needs --battery (see --help)")
+    }
+
+    for grace in ["1500us", "1us", "24h1ms", "-1ms", "25", "soon", ""] {
+      refused = run_command("storm --battery 1m --grace={grace}")
+      expect refused.exit_code == 2 and refused.stdout == "" and refused.stderr.contains("--grace")
+    }
+  })
+}
+
 test "the help names the warn step and the options for batteries" with scenarios {
   with_tool(() => {
     help = run_command("--help").stdout
-    expect ["warn A B", "--battery TIME", "--fitted NODES"].all(form => help.contains(form))
+    expect ["warn A B", "--battery TIME", "--fitted NODES", "--grace TIME"].all(
+      form => help.contains(form)
+    )
   })
 }

@@ -317,7 +317,7 @@ fn Watch.expect_careful(edit self, now: Duration, is_lossless: Bool) {
     for leader in everyone.filter(id => is_lossless and @is_leading[id]) {
       time = min(now + 1ms - since, @linked_for[leader][warned])
       for id in everyone.filter(id => @states[id] == :fast and @linked_for[leader][id] > 0s) {
-        // One that a split hid from the leader meanwhile may need longer. NOTES.md says why.
+        // One that a split hid from the leader meanwhile may need longer, as rule 11 allows.
         expect time < if @linked_for[leader][id] >= time { 100ms } else { 140ms }
       }
     }
@@ -421,6 +421,44 @@ test "and when such a grace ends at each millisecond around the change to fast m
   expect outcome.lost_writes == 0 and not outcome.stays_stopped
 }
 
+fn Outcome.power_cuts(self) -> List<(Duration, NodeId)> {
+  @events.filter(event => event.change is :state(_, :off)).map(event => (event.at, event.node))
+}
+
+test "a node loses power at the same moment with a grace as without one" (seed: Int, spare: u8) {
+  var rng = random.new(seed)
+  life = 1ms + 1ms * spare
+  fitted = rng.sample(everyone, rng.between(1, 5))
+  cuts = [0ms, 1ms * rng.below(life.ms()), life, 24h].map(grace => {
+    chosen = with_batteries(warning_plan(seed), Batteries { life, fitted, grace })
+    run(chosen, Conditions { seed, rate: 1 }, :flush_in_trouble).power_cuts()
+  })
+
+  expect cuts.all(with_grace => with_grace == cuts[0])
+}
+
+// Some of these cuts begin as the last one ends, and some end in the last millisecond that they
+// can.
+test "cuts that are over before a warning or a loss of power leave a run just as a calm one" (
+  conditions: Conditions,
+  policy: Policy,
+) {
+  (life, grace, longest) =
+    each((5m, 300ms, 299ms), (100ms, 24h, 74ms), (20ms, 1s, 19ms), (20ms, 2ms, 1ms))
+  var rng = random.new(conditions.seed), at = 0s, steps = List<Step>()
+  while at < 1500ms {
+    at += 1ms * rng.between(0, [0, 200][rng.below(2)])
+    nodes = rng.sample(everyone, rng.between(1, 5))
+    steps.push(Step { at, action: :cut(nodes) })
+    at += if rng.chance(0.5) { longest } else { 1ms * rng.between(0, longest.ms()) }
+    steps.push(Step { at, action: :restore(nodes) })
+  }
+
+  end = at + 400ms
+  chosen = with_batteries(Plan { steps, end }, Batteries { life, fitted: everyone, grace })
+  expect run(chosen, conditions, policy) == run(Plan { steps: [], end }, conditions, policy)
+}
+
 test "a UPS that warns any one node 100 ms ahead is enough, if no message is lost" (
   seed: Int,
   rate: Rate,
@@ -433,14 +471,19 @@ test "a UPS that warns any one node 100 ms ahead is enough, if no message is los
   expect outcome.lost_writes == 0 and not outcome.stays_stopped
 }
 
-test "batteries don't make cuts that come 100 ms apart lose anything" (
+test "batteries and graces don't make cuts that come 100 ms apart lose anything" (
   conditions: Conditions,
   life: u8,
 ) {
   var order = copy everyone, rng = random.new(conditions.seed), text = ""
   rng.shuffle(edit order)
   for turn, id in order { text.add("{1s + 100ms * turn} cut {name_of(id)}\n") }
-  batteries = Batteries { life: 1ms + 1ms * life, fitted: rng.sample(everyone, rng.between(1, 5)) }
+  batteries = Batteries {
+    life: 1ms + 1ms * life,
+    fitted: rng.sample(everyone, rng.between(1, 5)),
+    grace: each(0ms, 1ms * rng.between(0, life), 24h),
+  }
+
   outcome =
     run(with_batteries(plan.parse("{text}2s end"), batteries), conditions, :flush_in_trouble)
   expect outcome.lost_writes == 0 and not outcome.stays_stopped

@@ -25,6 +25,11 @@ expect_text 'No acknowledged write was lost.'
 printf '2s cut all\n' | "$PROGRAM" run - --battery 24h > out
 expect_text 'of 250 acknowledged'
 
+# The longest grace sits out ten minutes of flickering mains, for a calm run's 140 flushes.
+awk 'BEGIN { for (i = 0; i < 6000; i++) printf "%d00ms cut all\n%d50ms restore all\n", i, i }' |
+  "$PROGRAM" run - --battery 24h --grace 24h > out
+expect_text 'Flushes        140 '
+
 code=0
 "$PROGRAM" run missing 2> out || code=$?
 test "$code" = 2

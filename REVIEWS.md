@@ -32,3 +32,39 @@
 
 I also saw the losses that the owner has already settled, as NOTES.md gives them: `1h cut all` loses
 179,964 writes, and `2s cut E`, `3s cut A B C` stops the cluster for good.
+
+## 2027-01-09, at 387fbb8: one bug, of speed
+
+**Bug: a long run on a lossy network takes minutes where seconds would do.**
+- **Input:** `echo '4h end' | flushsim run - --rate 1000 --loss 50`. Nothing is cut or restarted.
+- **Right answer:** the report in about half a minute. With no loss, the same plan takes 26 s and
+  acknowledges more writes. README.md warns only that storms are slow, because of their restarts, and that
+  warning is all that the owner has settled.
+- **What it did:** it took 370 s, printing nothing until the end. Twice the length takes about four times
+  as long: 24 s for 1h, and 102 s for 2h. At the default rate, `--loss 60` takes 39 s for 6h, 186 s for
+  12h and **15 minutes for 24h,** against 43 s with no loss. Eight hours at 40% loss or less took about
+  20 s, so it takes a very bad network. Up to three runs were timed at once, on four cores.
+
+**What else I tried,** on the built program and where the last review didn't look. I saw no wrong answer.
+- 60,000 random plans, with a script that replays each timeline. The chart's strips, the counts of mode
+  changes and warnings, and "At the end" all agree with it, and the writes and flushes add up.
+  - Batteries and graces print the same as a plan with their warnings and cuts written out.
+  - A cluster stops for good only if a leader was cut in fast mode, and four nodes have yet to recover.
+  - With no loss, it settles after the last step, in the right mode, even if a split or a warning remains.
+- 15,000 plans of cuts at least 100 ms apart, among splits, warnings and restores, at up to 40% loss, and
+  10,000 of README.md's UPS plan at up to 20% loss. None lost a write or stopped for good.
+- 2,000 storms. None broke a rule, and none with two batteries or `--at-once` under 4 stopped for good.
+- A node that's away for an hour at `--rate 1000`, and a cluster that's split, warned or stopped for long.
+- `0s warn all`, which matches always flushing. Extreme seeds, mistyped steps, a plan from a named pipe or
+  through a link, and output to a full disk.
+
+**Three sentences are inexact,** though the program does what an owner would want. The given cases require
+the first two behaviors.
+- NOTES.md says that the same change within 30 ms shares a line. It does only if no other change comes
+  between, so `3s cut all` with `--battery 25ms --fitted B,D` prints five lines at 3.000s.
+- NOTES.md says that a leader with no majority steps down after its election timeout, 150 ms for A. The
+  70 ms of silence come first, so after `3s isolate A` it steps down at 3.211s.
+- README.md says that everyone has flushed within 120 ms of losing a node, unless messages are lost. Losing
+  the leader meanwhile delays it too: after `3s cut E`, `3050ms cut A`, the last flush is at 3.124s.
+
+The last review's three gaps are still for the owner to decide.

@@ -239,6 +239,15 @@ test "a storm takes a grace, and too long a grace doesn't lose a blackout's writ
   })
 }
 
+test "a grace doesn't lose the writes that short batteries, or the leader's alone, would save"
+    with scenarios {
+  with_tool(() => {
+    batteries = each("--battery 24ms", "--battery 50ms --fitted A")
+    expect run_command("demo blackout {batteries}{each("", " --grace 1s")}").stdout.lines().last()
+      == "No acknowledged write was lost."
+  })
+}
+
 test "a bad grace is refused" with scenarios {
   with_tool(() => {
     for grace in ["0ms", "1s"] {

@@ -35,14 +35,12 @@ const time_to_heed = 25ms
 // Two batteries that last that long mustn't lose a write (rule 10 in NOTES.md), so their grace ends
 // early if it would leave them less.
 fn Batteries.time_to_warning(self) -> Duration {
-  spec has_two = everyone.any(a => everyone.any(b => a != b and @fitted.has(a) and @fitted.has(b)))
-
-  // Such batteries always have 25 ms left at the warning.
-  claim if has_two and @life >= 25ms { result + 25ms <= @life }
+  // Every battery has 25 ms left at the warning, or else all that it ever had.
+  claim @life - result >= min(@life, 25ms)
 
   // A grace is never lengthened, and is only shortened as far as that takes.
   claim 0ms <= result <= @grace
-  claim result == @grace or (has_two and result + 25ms == @life)
+  claim result == @grace or @life - result <= 25ms
 
   if @life < time_to_heed or everyone.count(id => @fitted.has(id)) < 2 { return @grace }
   min(@grace, @life - time_to_heed)

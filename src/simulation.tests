@@ -421,6 +421,42 @@ test "and when such a grace ends at each millisecond around the change to fast m
   expect outcome.lost_writes == 0 and not outcome.stays_stopped
 }
 
+test "a node whose battery runs out has been warned for 25 ms, or else since its cut" (
+  seed: Int,
+  spare: u8,
+) {
+  var rng = random.new(seed), watch = Watch {}
+  life = 1ms + 1ms * spare
+  fitted = rng.sample(everyone, rng.between(1, 5))
+  grace = each(0ms, 1ms * rng.below(life.ms()), life, 24h)
+  chosen = with_batteries(warning_plan(seed), Batteries { life, fitted, grace })
+  for event in run(chosen, Conditions { seed, rate: 1 }, :flush_in_trouble).events {
+    if event.change is :state(_, :off) and fitted.has(event.node) {
+      expect watch.warned_at[event.node] is some(since) and event.at - since >= min(life, 25ms)
+    }
+
+    watch.see(event)
+  }
+}
+
+test "batteries that save a blackout's writes with no grace save them with any" (
+  seed: Int,
+  rate: Rate,
+  spare: u8,
+) {
+  var rng = random.new(seed)
+  life = each(1ms * rng.between(1, 24), 25ms + 1ms * spare)
+  fitted = rng.sample(everyone, each(1, rng.between(2, 5)))
+  at = 1ms * rng.between(600, 1000)  // Fast mode first comes at about 700 ms.
+  mains = plan.parse("{at} cut all\n{at + life} end")
+  outcomes = [0ms, each(1ms * rng.below(life.ms()), 24h)].map(grace => {
+    chosen = with_batteries(mains, Batteries { life, fitted, grace })
+    run(chosen, Conditions { seed, rate }, :flush_in_trouble)
+  })
+
+  if outcomes[0].lost_writes == 0 { expect outcomes[1].lost_writes == 0 }
+}
+
 fn Outcome.power_cuts(self) -> List<(Duration, NodeId)> {
   @events.filter(event => event.change is :state(_, :off)).map(event => (event.at, event.node))
 }

@@ -1,11 +1,7 @@
 # Notes
 
 ## Open questions about the spec
-- **Should a grace be allowed to use up the battery?** It's taken not to, since that would break rule
-  10: with `--battery 1s --grace 1s`, a blackout would find all five in fast mode, and lose writes. So
-  if two or more nodes have batteries of 25ms or more, a grace ends early when 25 ms of battery is left.
-  Rule 10 promises nothing of one battery, or of shorter ones, so those get the whole grace, even if
-  the node then loses power with no warning.
+None.
 
 ## Rules that must always hold
 1. A write is acknowledged from memory only when more than a bare majority holds it: four of five.
@@ -30,8 +26,10 @@
 12. No warning, however short or late, lets a node vote before it has recovered, or the cluster carry
     on without an acknowledged write.
 13. A node loses power at the same moment with a grace as without one.
-14. A cut that's over before its node is warned or loses power costs no flush and no write.
+14. A cut that's over before its node is warned costs no flush and no write.
 15. A run with a grace of 0ms prints exactly what it does with no grace: a cut warns at once.
+16. A fitted node whose battery runs out has been warned for at least 25 ms, or since its cut if the
+    battery is shorter.
 
 ## Rules that the owner has settled
 - Four of five is enough for fast mode. Losing any member makes everyone flush, and the cluster returns
@@ -42,6 +40,7 @@
   again, for up to 70 ms.
 - Fast mode doesn't flush on a timer by default, and there's no option for it. So a blackout with no
   warning loses all that was written since the last trouble, however long ago that was.
+- One battery, or ones of under 25 ms, needn't save every write.
 - A cluster that has stopped for good gets no override.
 - A flush is all or nothing, and cards aren't damaged.
 - Storms of a day or more aren't wanted. README.md's warning of how long they take is enough.
@@ -89,7 +88,6 @@
   term at once. So that leader steps down.
 - Graces end and batteries run out ahead of that millisecond's steps, in the order of their cuts. `end`
   is a step too, so one that's due just as the plan ends is shown. A later one isn't.
-- If a node's grace ends just as its battery runs out, it's warned and then loses power.
 - Cutting a fitted node that's already warned starts its battery, and isn't a second warning. Nor is
   the end of its grace.
 - `--grace 0ms` needs `--battery` too.

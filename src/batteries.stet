@@ -1,6 +1,6 @@
 // Batteries. Who has power depends on the plan alone, so they're worked into it before it runs: a
 // fitted node's cut becomes a warning when its grace ends, and a cut when its battery runs out.
-import ./members { NodeId, everyone, name_of }
+import ./members { NodeId, name_of }
 import ./plan { Plan, Step }
 import ./quorum { Group, nobody }
 
@@ -32,8 +32,7 @@ pub data Batteries { life: BatteryLife, fitted: List<NodeId>, grace: Grace = 0ms
 // A node that has been warned for this long isn't in fast mode.
 const time_to_heed = 25ms
 
-// Two batteries that last that long mustn't lose a write (rule 10 in NOTES.md), so their grace ends
-// early if it would leave them less.
+// A grace ends early if it would leave less of the battery than that (rule 16 in NOTES.md).
 fn Batteries.time_to_warning(self) -> Duration {
   // Every battery has 25 ms left at the warning, or else all that it ever had.
   claim @life - result >= min(@life, 25ms)
@@ -42,8 +41,7 @@ fn Batteries.time_to_warning(self) -> Duration {
   claim 0ms <= result <= @grace
   claim result == @grace or @life - result <= 25ms
 
-  if @life < time_to_heed or everyone.count(id => @fitted.has(id)) < 2 { return @grace }
-  min(@grace, @life - time_to_heed)
+  min(@grace, max(@life - time_to_heed, 0ms))
 }
 
 // A cut starts these, and a restore stops them.
@@ -80,7 +78,7 @@ fn Supply.drain_until(edit self, time: Duration) {
   while @timers.first() is some(timer) and timer.ends_at <= rounded_up(time) {
     at = min(timer.ends_at, time)
     match timer.kind {
-      // This does nothing to a node that's already warned, or whose battery ran out first.
+      // This does nothing to a node that's already warned.
       :grace => @steps.push(Step { at, action: :warn([timer.node]) })
       :battery => {
         @steps.push(Step { at, action: :cut([timer.node]) })

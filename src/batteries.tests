@@ -71,16 +71,7 @@ test "a grace doesn't lengthen a run" {
   expect_graced_plan("1s cut E\n1600ms end", "1600ms warn E\n1600ms end")
 }
 
-test "a grace that ends just as its battery runs out still warns" {
-  expect_plan(
-    "1s cut E D\n2s end",
-    "1005ms warn E\n1005ms cut E\n1005ms warn D\n1005ms cut D\n2s end",
-    life: 5ms,
-    grace: 5ms,
-  )
-}
-
-test "with two batteries of 25 ms or more, a grace ends when only 25 ms is left" {
+test "a grace ends when only 25 ms is left" {
   mains = "1s cut E A\n3s end"
   expect_plan(mains, "1s cut A\n1974ms warn E\n2s cut E\n3s end", life: 1s, grace: 974ms)
   grace = each(975ms, 976ms, 1s, 24h)
@@ -88,11 +79,17 @@ test "with two batteries of 25 ms or more, a grace ends when only 25 ms is left"
   expect_plan(mains, "1s warn E\n1s cut A\n1025ms cut E\n3s end", life: 25ms, grace)
 }
 
-test "one battery, or shorter ones, get the whole grace" {
-  expect_plan("1s cut E\n2s end", "1023ms warn E\n1024ms cut E\n2s end", life: 24ms, grace: 23ms)
+test "that holds for one battery too, and shorter ones warn at their cut" {
   alone = Batteries { life: 1s, fitted: [4], grace: 999ms }
   expect with_batteries(plan.parse("1s cut E\n3s end"), alone)
-    == plan.parse("1999ms warn E\n2s cut E\n3s end")
+    == plan.parse("1975ms warn E\n2s cut E\n3s end")
+  expect_plan("1s cut E\n2s end", "1s warn E\n1024ms cut E\n2s end", life: 24ms, grace: 23ms)
+  expect_plan(
+    "1s cut E D\n2s end",
+    "1s warn E\n1s warn D\n1005ms cut E\n1005ms cut D\n2s end",
+    life: 5ms,
+    grace: 5ms,
+  )
 }
 
 // The rest of this file is a slow model of who has power. It counts each battery down, a
@@ -114,7 +111,7 @@ fn House.warn(edit self, now: Duration, id: NodeId) {
 
 fn House.warn_if_due(edit self, now: Duration, id: NodeId, batteries: Batteries) {
   is_grace_over = batteries.life - @charge[id] == batteries.grace
-  is_last_chance = batteries.fitted.size >= 2 and @charge[id] == 25ms
+  is_last_chance = @charge[id] <= 25ms
   if is_grace_over or is_last_chance { @warn(now, id) }
 }
 
@@ -186,7 +183,7 @@ test "whatever the plan, a run's warnings, cuts and restarts are exactly the mod
   var rng = random.new(seed)
   mains = flickering_plan(edit rng)
   batteries = Batteries {
-    life: each(0ms, 21ms) + 1ms * rng.between(1, 9),
+    life: each(0ms, 21ms, 30ms) + 1ms * rng.between(1, 9),
     fitted: rng.sample(everyone, rng.between(1, 5)),
     grace: each(0ms, 1ms * rng.between(1, 9)),
   }

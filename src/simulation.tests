@@ -475,12 +475,12 @@ test "a node loses power at the same moment with a grace as without one" (seed: 
 
 // Some of these cuts begin as the last one ends, and some end in the last millisecond that they
 // can.
-test "cuts that are over before a warning or a loss of power leave a run just as a calm one" (
+test "cuts that are over before a warning leave a run just as a calm one" (
   conditions: Conditions,
   policy: Policy,
 ) {
   (life, grace, longest) =
-    each((5m, 300ms, 299ms), (100ms, 24h, 74ms), (20ms, 1s, 19ms), (20ms, 2ms, 1ms))
+    each((5m, 300ms, 299ms), (100ms, 24h, 74ms), (45ms, 1s, 19ms), (27ms, 2ms, 1ms))
   var rng = random.new(conditions.seed), at = 0s, steps = List<Step>()
   while at < 1500ms {
     at += 1ms * rng.between(0, [0, 200][rng.below(2)])

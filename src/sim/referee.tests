@@ -1,24 +1,25 @@
 // The referee has to object when it's shown a broken rule.
+import random
 import ../card { Card, FastMark, Header }
 import ../entries { end_of }
 import ../messages { Append, Body, Message }
+import ../quorum { Mode }
 
 fn blank_machines() -> List<Machine> { List.filled(5, Machine(0, :flush_in_trouble)) }
 
 const silence = Output { flush: none, messages: [], acks: [] }
 
-fn node_with(id: NodeId, writes: [WriteId]) -> Node {
+fn node_with(id: NodeId, writes: [WriteId], term: Term = 1) -> Node {
   log = writes.map(write => Entry { term: 1, write })
-  Node.boot(id, Card { header: Header { term: 1 }, log }, :flush_in_trouble, 0s)
+  Node.boot(id, Card { header: Header { term }, log }, :flush_in_trouble, 0s)
 }
 
 fn hear(edit node: Node, from: NodeId, body: Body) {
   _ = node.step(1s, [:message(Message { from, to: node.id, term: node.header.term, body })])
 }
 
-// Its term is 2.
-fn leader_with(id: NodeId, writes: [WriteId]) -> Node {
-  var node = node_with(id, writes)
+fn leader_with(id: NodeId, writes: [WriteId], term: Term = 2) -> Node {
+  var node = node_with(id, writes, term - 1)
   _ = node.step(1s, [])
   for body in [Body.support, Body.vote] {
     for from in 3..=4 { hear(edit node, from, body) }
@@ -117,4 +118,105 @@ test "commits that differ" {
   var referee = Referee()
   referee.judge(blank_machines(), committed(0, 7), silence)
   expect referee.judge(blank_machines(), committed(1, 8), silence) fails :commits_differ
+}
+
+// The rest of this file shows the referee one node through many elections, and compares each
+// verdict with a slow model's, which looks for every promise every time.
+
+type Career {
+  machine: Machine = Machine(0, :flush_in_trouble),
+  referee: Referee = Referee(),
+  now: Duration = 0s,
+  promises: List<Promise> = [],
+  writes: Int = 0,
+}
+
+fn Career.node(self) -> read Node { @machine.node() else panic("it's on") }
+
+// Runs the machine until it has finished a step.
+fn Career.settle(edit self) {
+  loop {
+    @now += 10ms
+    output = @machine.run(@now) else continue
+    return @referee.judge(blank_machines(), @node(), output)
+  }
+}
+
+fn Career.hear(edit self, from: NodeId, term: Term, body: Body) {
+  @machine.deliver(:message(Message { from, to: 0, term, body }))
+}
+
+fn Career.win_election(edit self) {
+  @now += 1s
+  @settle()
+  term = @node().header.term
+  for from in 3..=4 { @hear(from, term, :support) }
+  for from in 3..=4 { @hear(from, term + 1, :vote) }
+  @settle()
+}
+
+// The leader of a later term replaces all that comes after `keep`. In fast mode, the last of its
+// entries aren't flushed.
+fn Career.follow(edit self, keep: Size, mode: Mode) {
+  term = @node().header.term + 1
+  var after = end_of(@node().log[..keep])
+  for _ in 0..2 {
+    @writes += 1
+    entries: List<Entry> = [Entry { term, write: @writes }]
+    @hear(4, term, :append(Append { after, entries, committed: 0, mode }))
+    @settle()
+    after = end_of(@node().log)
+  }
+}
+
+fn Career.promise(edit self, index: Size, term: Term, write: WriteId) {
+  leader = Node.boot(1, Card { header: Header { term } }, :flush_in_trouble, 0s)
+  @referee.holders[write] = [true; 5]
+  @referee.check_ack(blank_machines(), leader, Ack { write, index, basis: :memory })
+  @promises.push(Promise { write, term, index, basis: :memory })
+}
+
+test "however often a node has led, it's refused exactly when it lacks an earlier term's write" (
+  seed: Int,
+) {
+  var rng = random.new(seed), career = Career {}
+  career.machine.restore_power(0s)
+  for _ in 0..60 {
+    log = career.node().log
+    term = career.node().header.term
+    index = rng.between(0, log.size)
+    match rng.below(16) {
+      0..=3 => career.follow(log.size, if rng.chance(0.5) { :fast } else { :careful })
+      4 => career.follow(index, if rng.chance(0.5) { :fast } else { :careful })
+      // These come in any order. The first is one that the node has, and the second is one that it
+      // lacks, perhaps from a term that it has yet to reach.
+      5..=9 => if log.get(index) is some(entry) and entry.write is some(write) {
+        career.promise(index, entry.term, write)
+      }
+      10 => career.promise(index, term + rng.below(6), -1)
+      else => {
+        if career.promises.any(promise => promise.term <= term and not promise.is_in(log)) {
+          expect career.win_election() fails :leader_lacks_write
+          return
+        }
+
+        career.win_election()
+        expect career.node().is_leader() and career.node().header.term == term + 1
+      }
+    }
+  }
+}
+
+test "a node that has led before is refused if it restarts from a card that lacks a write" {
+  var career = Career {}
+  career.machine.restore_power(0s)
+  career.follow(0, :careful)
+  career.promise(0, 1, 1)
+  career.win_election()
+  career.referee.note_power_cut(0, career.machine)
+  expect career.referee.judge(
+    blank_machines(),
+    leader_with(0, [], term: 3),
+    silence,
+  ) fails :leader_lacks_write
 }

@@ -24,7 +24,10 @@ fn Promise.is_in(self, log: [Entry]) -> Bool {
 }
 
 pub type Referee {
-  promises: List<Promise> = [],
+  promises: List<Promise> = [],  // In the order of their places in the log.
+  // Each node's log is known to hold every promise that belongs before this place. That's moved
+  // back whenever it may have stopped being true, so an election only has to look at the rest.
+  vetted: [Size; member_count] = [0; member_count],
   committed: List<Entry> = [],
   leaders: Map<Term, NodeId> = Map(),
   // How much of each node's log has been compared with `committed` since it last started.
@@ -38,10 +41,14 @@ pub fn Referee.new() -> Referee { Referee {} }
 pub fn Referee.note_power_cut(edit self, id: NodeId, machine: Machine) {
   if machine.state == :fast { @must_recover[id] = true }
   @compared[id] = 0
+  @vetted[id] = 0
 }
 
 // Judges a node's output, as it leaves the machine.
 pub fn Referee.judge(edit self, machines: [Machine], node: Node, output: Output) fails Violation {
+  // A node flushes as it's elected, so by then its flushes have shown every change to its log.
+  if output.flush is some(flush) { @vetted[node.id] = min(@vetted[node.id], flush.keep) }
+
   @note_log(node)
   @check_votes(node, output)
   @check_commits(node)
@@ -100,10 +107,17 @@ fn Referee.check_leader(edit self, node: Node) {
     return
   }
 
-  // Late votes can elect a leader whose term is already over. It owes nothing to later terms.
-  if @promises.any(promise => promise.term < term and not promise.is_in(node.log)) {
-    fail Violation.leader_lacks_write
+  var first_gap = node.log.size
+  for promise in reverse @promises {
+    if promise.index < @vetted[node.id] { break }
+    if promise.is_in(node.log) { continue }
+
+    // Late votes can elect a leader whose term is already over. It owes nothing to later terms.
+    if promise.term < term { fail Violation.leader_lacks_write }
+    first_gap = min(first_gap, promise.index)
   }
+
+  @vetted[node.id] = first_gap
 }
 
 fn Referee.check_ack(edit self, machines: [Machine], leader: Node, ack: Ack) {
@@ -123,5 +137,12 @@ fn Referee.check_ack(edit self, machines: [Machine], leader: Node, ack: Ack) {
     }
   }
 
-  @promises.push(promise)
+  @note_promise(promise)
+}
+
+// It goes at the end, unless it's late news from a leader that has been replaced.
+fn Referee.note_promise(edit self, promise: Promise) {
+  before = @promises.find_last_where(each => each.index <= promise.index)
+  @promises.insert(if before is some(at) { at + 1 } else { 0 }, promise)
+  for edit vetted in @vetted { vetted = min(vetted, promise.index) }
 }

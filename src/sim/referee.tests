@@ -207,12 +207,27 @@ test "however often a node has led, it's refused exactly when it lacks an earlie
   }
 }
 
-test "a node that has led before is refused if it restarts from a card that lacks a write" {
+// It has led, and its log starts with an acknowledged write.
+fn veteran() -> Career {
   var career = Career {}
   career.machine.restore_power(0s)
   career.follow(0, :careful)
   career.promise(0, 1, 1)
   career.win_election()
+  career
+}
+
+test "a node that has led before is refused once a write is replaced, but not what follows it" {
+  var career = veteran()
+  mode = each(Mode.fast, Mode.careful)
+  career.follow(1, mode)
+  career.win_election()
+  career.follow(0, mode)
+  expect career.win_election() fails :leader_lacks_write
+}
+
+test "it's refused if it restarts from a card that lacks a write" {
+  var career = veteran()
   career.referee.note_power_cut(0, career.machine)
   expect career.referee.judge(
     blank_machines(),

@@ -33,6 +33,8 @@ pub type Referee {
   // How much of each node's log has been compared with `committed` since it last started.
   compared: [Size; member_count] = [0; member_count],
   holders: Map<WriteId, [Bool; member_count]> = Map(),  // Who has ever had each write in memory.
+  // The same for each term's first entry, which has no write.
+  openings: Set<(NodeId, Term)> = Set(),
   must_recover: [Bool; member_count] = [false; member_count],
 }
 
@@ -68,9 +70,12 @@ fn has_copy(machine: Machine, promise: Promise) -> Bool {
 // Works back from the end of the log, as far as the first entry that has been seen there before.
 fn Referee.note_log(edit self, node: Node) {
   for entry in reverse node.log {
-    write = entry.write else continue
-    edit holders = @holders.get_or_insert(write, [false; member_count])
-    if replace(edit holders[node.id], true) { break }
+    if entry.write is some(write) {
+      edit holders = @holders.get_or_insert(write, [false; member_count])
+      if replace(edit holders[node.id], true) { break }
+    } else if not @openings.add((node.id, entry.term)) {
+      break
+    }
   }
 }
 

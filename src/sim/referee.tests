@@ -42,6 +42,18 @@ test "an acknowledgment with too few copies" {
   expect acknowledge(4, :cards) fails :too_few_on_cards
 }
 
+// The entry that opens term 2 is new to each node, though the others have had it.
+test "a write is counted when it arrives along with the start of a later term" {
+  var referee = Referee()
+  log: List<Entry> = [Entry { term: 1, write: 7 }, Entry { term: 2, write: none }]
+  for id in 0..4 {
+    referee.judge(blank_machines(), Node.boot(id, Card { log }, :flush_in_trouble, 0s), silence)
+  }
+
+  acks: List<Ack> = [Ack { write: 7, index: 0, basis: :memory }]
+  expect referee.judge(blank_machines(), node_with(0, [7]), Output { ..silence, acks }) succeeds
+}
+
 // These have write 7 on their cards, and the rest are blank.
 fn machines_with_cards(count: NodeId) -> List<Machine> {
   var machines = blank_machines()

@@ -47,6 +47,15 @@ test "a run of no length, and a network that loses everything" with scenarios {
   })
 }
 
+const lossy: [u8] = embed "../test/lossy.out"
+
+test "a busy network that loses half of its messages" with scenarios {
+  with_tool(() => {
+    expect run_command("run - --rate 1000 --loss 50", input: "5s end")
+      == CommandResult { stdout: lossy.utf8_lossy() }
+  })
+}
+
 test "a demo is chosen by name" with scenarios {
   with_tool(() => {
     expect run_command("demo blackout").stdout.contains("The cluster stays stopped")
@@ -245,6 +254,30 @@ test "a grace doesn't lose the writes that short batteries, or the leader's alon
     batteries = each("--battery 24ms", "--battery 50ms --fitted A")
     expect run_command("demo blackout {batteries}{each("", " --grace 1s")}").stdout.lines().last()
       == "No acknowledged write was lost."
+  })
+}
+
+test "the report says when a grace was shortened, even if nothing is cut" with scenarios {
+  with_tool(() => {
+    expect_warnings(
+      "grace-shortened.out",
+      "10s cut all\n69990ms restore all",
+      "--battery 1m --grace 1m",
+    )
+    expect_warnings("grace-to-nothing.out", "2s cut all\n3s end", "--battery 10ms --grace 1ms")
+    expect_warnings("grace-unused.out", "2s end", "--battery 5m --fitted E --grace 24h")
+    expect run_command("demo blackout --battery 24ms --grace 1s")
+      == warning_report("short-batteries.out")
+    expect run_command("demo blackout --battery 50ms --fitted A --grace 1s")
+      == warning_report("leaders-battery.out")
+  })
+}
+
+test "it says so of a grace that's 1 ms too long, and not of one that just fits" with scenarios {
+  with_tool(() => {
+    steps = "1s cut C\n1974ms restore C\n3s cut C\n5s end"
+    expect_warnings("grace-fits.out", steps, "--battery 1s --fitted C --grace 975ms")
+    expect_warnings("grace-just-over.out", steps, "--battery 1s --fitted C --grace 976ms")
   })
 }
 

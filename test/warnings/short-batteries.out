@@ -1,0 +1,32 @@
+   0.188s  A . . . .  elected leader
+   0.710s  A B C D E  fast mode (the last at 0.723s)
+   5.000s  A B C D E  power warning
+   5.010s  A B C D E  flushed, careful mode
+   5.024s  A B C D E  power cut
+   7.000s  A B C D E  power on, nothing forgotten
+   7.186s  A . . . .  elected leader
+   7.710s  A B C D E  fast mode (the last at 7.722s)
+
+   0s                                                       12s  flushes
+A |####---------------------          ####---------------------|      57
+B |####---------------------          ####---------------------|      58
+C |####---------------------          ####---------------------|      58
+D |####---------------------          ####---------------------|      58
+E |####---------------------          ####---------------------|      58
+  |!                        !!!!!!!!!!!                        |
+   - fast   # careful   ? recovering   (blank) off   ! unavailable
+
+Writes         480 of 600 acknowledged
+               428 from memory, 52 from cards
+Mean wait      7.2 ms (always flushing: 31.0 ms)
+Flushes        289 (always flushing, for as many writes: 2421)
+Flushes saved  2132 (88%)
+Mode changes   10 to fast and 5 to careful, over all nodes
+Grace          shortened from 1.000s to 0.000s, to leave time to flush
+Warnings       5 given, 0 called off, 0 too late
+Unavailable    2.350s in all (always flushing: 2.351s)
+               0.000s to 0.188s (188 ms)
+               5.024s to 7.186s (2162 ms)
+At the end     A fast, B fast, C fast, D fast, E fast
+
+No acknowledged write was lost.

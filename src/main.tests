@@ -1,4 +1,5 @@
 // These tests run the real main on a simulated machine.
+import time
 import server/scenarios { CommandResult, run_command }
 
 fn with_tool(scene: fn()) {
@@ -278,6 +279,36 @@ test "it says so of a grace that's 1 ms too long, and not of one that just fits"
     steps = "1s cut C\n1974ms restore C\n3s cut C\n5s end"
     expect_warnings("grace-fits.out", steps, "--battery 1s --fitted C --grace 975ms")
     expect_warnings("grace-just-over.out", steps, "--battery 1s --fitted C --grace 976ms")
+  })
+}
+
+fn in_seconds(length: Duration) -> Text { "{length.float_seconds().to_fixed(3)}s" }
+
+// The grace that was really used is read from the timeline.
+test "every command reports the grace that it used, exactly when that isn't the one given" (
+  life_ms: u8,
+  grace_ms: u8,
+) with scenarios {
+  with_tool(() => {
+    (life, given) = (1ms + 1ms * life_ms, 1ms * grace_ms)
+    options = "--rate 1 --battery {life} --fitted {each("A", "all")} --grace"
+    timeline = run_command("run - {options} {given}", input: "0s cut A\n300ms end").stdout
+    warning = timeline.lines().first_where(line => line.ends_with("power warning"))
+      else panic("A is warned")
+    used = time.parse_duration(warning[..9].trim()) else panic("it's a time")
+
+    for command in ["run plan", "demo calm", "storm --for 4s"] {
+      var expected = run_command("{command} {options} {used}").stdout.lines().map(line => "{line}")
+      expect not expected.any(line => line.starts_with("Grace"))
+      if used != given {
+        above =
+          expected.find_where(line => line.starts_with("Mode changes")) else panic("it's there")
+        change = "from {in_seconds(given)} to {in_seconds(used)}"
+        expected.insert(above + 1, "Grace          shortened {change}, to leave time to flush")
+      }
+
+      expect run_command("{command} {options} {given}").stdout == expected.join("\n") + "\n"
+    }
   })
 }
 

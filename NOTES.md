@@ -30,6 +30,7 @@ None.
 15. A run with a grace of 0ms prints exactly what it does with no grace: a cut warns at once.
 16. A fitted node whose battery runs out has been warned for at least 25 ms, or since its cut if the
     battery is shorter.
+17. The report has a "Grace" row exactly when the grace is shorter than the one given.
 
 ## Rules that the owner has settled
 - Four of five is enough for fast mode. Losing any member makes everyone flush, and the cluster returns

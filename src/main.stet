@@ -50,6 +50,10 @@ fn read_plan(path: Path?) -> Plan {
   plan.parse(reader.read_all().utf8_lossy())
 }
 
+fn Options.batteries(self) -> Batteries? {
+  Batteries { life: try @battery, fitted: @fitted?.nodes else everyone, grace: @grace else 0ms }
+}
+
 fn choose_plan(options: Options) -> Plan {
   mains = match options.command {
     :run(file) => read_plan(file.path())
@@ -57,18 +61,19 @@ fn choose_plan(options: Options) -> Plan {
     :storm(storm) => storm_plan(options.seed, storm.length, storm.at_once)
   }
 
-  life = options.battery else return mains
-  fitted = options.fitted?.nodes else everyone
-  with_batteries(mains, Batteries { life, fitted, grace: options.grace else 0ms })
+  batteries = options.batteries() else return mains
+  with_batteries(mains, batteries)
 }
 
-fn simulate_and_report(chosen: Plan, conditions: Conditions) -> Text {
+// The batteries are already worked into the plan, and are only for the report.
+fn simulate_and_report(chosen: Plan, conditions: Conditions, batteries: Batteries? = none) -> Text {
   // The savings are only fair if the two runs differ in nothing but their policy.
   claim before simulation.run(steps, given, _) { steps == chosen and given == conditions }
 
   report.render(
     simulation.run(chosen, conditions, :flush_in_trouble),
     simulation.run(chosen, conditions, :always_flush),
+    batteries,
   )
 }
 
@@ -85,7 +90,7 @@ fn main() -> u8 {
   }
 
   conditions = Conditions { seed: options.seed, rate: options.rate, loss: options.loss }
-  text = simulate_and_report(chosen, conditions) catch violation {
+  text = simulate_and_report(chosen, conditions, options.batteries()) catch violation {
     return io.report(1, "flushsim: a rule was broken: {violation.message}")
   }
 

@@ -1,4 +1,5 @@
 // Words the outcome of a run.
+import ./batteries { Batteries }
 import ./chart
 import ./members { NodeId, everyone, name_of }
 import ./quorum { nobody }
@@ -8,11 +9,11 @@ import ./sim/machine { State }
 import ./simulation { Change, Event, Outcome }
 
 // `baseline` is the outcome of the same plan on a cluster that always flushes.
-pub fn render(outcome: Outcome, baseline: Outcome) -> Text {
+pub fn render(outcome: Outcome, baseline: Outcome, batteries: Batteries? = none) -> Text {
   sections: List<Text> = [
     timeline(outcome.events),
     chart.draw(outcome),
-    summary(outcome, baseline),
+    summary(outcome, baseline, batteries),
     verdict(outcome),
   ]
   sections.filter(section => not section.is_empty()).join("\n")
@@ -84,7 +85,7 @@ table describe_state(from: State, to: State) -> Str {
   _           | :fast       => "fast mode"
 }
 
-fn summary(outcome: Outcome, baseline: Outcome) -> Text {
+fn summary(outcome: Outcome, baseline: Outcome, batteries: Batteries? = none) -> Text {
   score = outcome.score
   flushes = outcome.flushes.sum()
   comparable = comparable_flushes(outcome, baseline)
@@ -98,6 +99,7 @@ fn summary(outcome: Outcome, baseline: Outcome) -> Text {
     row("Flushes", ["{flushes} (always flushing, for as many writes: {comparable})"]),
     row("Flushes saved", [savings(flushes, comparable)]),
     row("Mode changes", ["{to_fast} to fast and {to_careful} to careful, over all nodes"]),
+    grace_row(batteries),
     warnings_row(outcome.events),
     row(
       "Unavailable",
@@ -105,6 +107,14 @@ fn summary(outcome: Outcome, baseline: Outcome) -> Text {
     ),
     row("At the end", [everyone.map(id => "{name_of(id)} {outcome.states[id].name}").join(", ")]),
   ].join("")
+}
+
+// It's empty unless the grace was shortened.
+fn grace_row(batteries: Batteries?) -> Text {
+  given = batteries else return ""
+  used = given.time_to_warning()
+  if used == given.grace { return "" }
+  row("Grace", ["shortened from {seconds(given.grace)} to {seconds(used)}, to leave time to flush"])
 }
 
 // It's empty if nobody was warned.

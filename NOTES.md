@@ -42,6 +42,7 @@ None.
 - Fast mode doesn't flush on a timer by default, and there's no option for it. So a blackout with no
   warning loses all that was written since the last trouble, however long ago that was.
 - One battery, or ones of under 25 ms, needn't save every write.
+- One UPS protects nothing while the node with its cable is off or cut off. README.md's warning is enough.
 - A cluster that has stopped for good gets no override.
 - A flush is all or nothing, and cards aren't damaged.
 - Storms of a day or more aren't wanted. README.md's warning of how long they take is enough.
@@ -49,8 +50,9 @@ None.
 ## Other rules
 - There are always five nodes.
 - Heartbeats go out every 20 ms, and 70 ms of silence counts as missing them.
-- A node with no leader stands for election after 150 ms (A) to 270 ms (E). A leader that hears from
-  no majority for as long steps down.
+- A node with no leader stands for election after 150 ms (A) to 270 ms (E). A leader steps down once it
+  has counted no majority for as long, and it goes on counting a follower through 70 ms of silence. So
+  A steps down about 220 ms after it last heard from a majority: at 3.211s, after `3s isolate A`.
 - Every leader starts in careful mode, and a new term makes every node that hears of it flush.
 - A node that's recovering doesn't count as healthy, and answers nobody's questions.
 - A flush takes 10 ms, during which the node does nothing else. A power cut in that time loses it.
@@ -66,9 +68,10 @@ None.
 - Each column of the chart shows one instant, so it can miss what's shorter than a sixtieth of the run.
 - If always flushing acknowledges more writes, only a matching share of its flushes counts toward
   "flushes saved", so that being stopped saves nothing.
-- In the timeline, nodes that make the same change within 30 ms share a line, which gives the times
-  of the first and the last. Cuts, restores, warnings and splits share one only at the same
-  millisecond.
+- In the timeline, nodes that make the same change within 30 ms of the first share a line, if no other
+  change comes between them. It gives the times of the first and the last. Cuts, restores, warnings and
+  splits also have to be in the same millisecond. So `3s cut all` with `--battery 25ms --fitted B,D`
+  prints five lines at 3.000s.
 - Mode changes are counted for each node. A power cut isn't one.
 - "Stays stopped" means that no leader emerged when the simulator went on past the end of the plan for
   5 s, with all power back, all warnings called off and a perfect network. Lost writes are counted

@@ -21,8 +21,9 @@ pub fn render(outcome: Outcome, baseline: Outcome, batteries: Batteries? = none)
 
 fn seconds(time: Duration) -> Text { "{time.ms() / 1000}.{(time.ms() % 1000).zero_pad(3)}s" }
 
-// The same change on several nodes shares a line, if it's within this long of the first. What the
-// plan does gets no leeway, so that staggered cuts never look like one.
+// The same change on several nodes shares a line, if it's within this long of the first and no
+// other comes between. What the plan does gets no leeway, so that staggered cuts never look like
+// one.
 table leeway(change: Change) -> Duration {
   :state(_, :off) or :state(:off, _) => 0s
   :isolated or :reconnected          => 0s

@@ -1,4 +1,5 @@
 import time
+import ./batteries { with_batteries }
 import ./plan
 import ./simulation { Conditions }
 
@@ -40,6 +41,27 @@ test "cuts that are 30 ms apart aren't shown as one" {
 test "followers aren't shown as having flushed when only the leader has" {
   expect timeline_of("1s cut E\n1100ms end").lines().last()
     == "   1.065s  A B C D .  flushed, careful mode (the last at 1.078s)"
+}
+
+test "losing the leader meanwhile delays the last flush beyond 120 ms" {
+  expect timeline_of("3s cut E\n3050ms {each("cut", "isolate")} A\n3200ms end").lines().last()
+    == "   3.122s  . B C D .  flushed, careful mode (the last at 3.124s)"
+}
+
+test "a leader's election timeout starts only after the 70 ms of silence" {
+  expect timeline_of("3s isolate A").lines().has("   3.211s  A . . . .  stepped down")
+}
+
+test "changes don't share a line if another comes between them" {
+  chosen = with_batteries(plan.parse("3s cut all"), Batteries { life: 25ms, fitted: [1, 3] })
+  expect timeline(simulation.run(chosen, Conditions {}, :flush_in_trouble).events).lines()[2..7]
+    == [
+      "   3.000s  A . . . .  power cut in fast mode",
+      "   3.000s  . B . . .  power warning",
+      "   3.000s  . . C . .  power cut in fast mode",
+      "   3.000s  . . . D .  power warning",
+      "   3.000s  . . . . E  power cut in fast mode",
+    ]
 }
 
 // What a reader takes from a line: these nodes did this, between these times.

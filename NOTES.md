@@ -1,7 +1,12 @@
 # Notes
 
 ## Open questions about the spec
-None.
+- **Must rule 18 cover a node that's let back again and again, but never for long enough to catch up?**
+  It doesn't today. If E is isolated and gets 20 ms of `reconnect` each second, it asks for all that it
+  lacks each time, and the leader copies that into a message which never arrives. At `--rate 1000`, an
+  hour of that takes 17 s and two take 68 s. With 30 ms it catches up, and the run is quick. Sending the
+  log in pieces would change what runs print, which the owner has ruled out. Sharing it between
+  messages would mean a new kind of log throughout the nodes' rules and their proofs.
 
 ## Rules that must always hold
 1. A write is acknowledged from memory only when more than a bare majority holds it: four of five.
@@ -31,6 +36,8 @@ None.
 16. A fitted node whose battery runs out has been warned for at least 25 ms, or since its cut if the
     battery is shorter.
 17. The report has a "Grace" row exactly when the grace is shorter than the one given.
+18. With no restart in it, a run that's twice as long takes about twice the time, at any loss. The open
+    question has the one known exception.
 
 ## Rules that the owner has settled
 - Four of five is enough for fast mode. Losing any member makes everyone flush, and the cluster returns

@@ -32,7 +32,7 @@ pub data Batteries { life: BatteryLife, fitted: List<NodeId>, grace: Grace = 0ms
 // A node that has been warned for this long isn't in fast mode.
 const time_to_heed = 25ms
 
-// A grace ends early if it would leave less of the battery than that (rule 16 in NOTES.md).
+// A grace ends early if it would leave less of the battery than that (rule 7 in NOTES.md).
 pub fn Batteries.time_to_warning(self) -> Duration {
   // Every battery has 25 ms left at the warning, or else all that it ever had.
   claim @life - result >= min(@life, 25ms)

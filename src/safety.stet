@@ -41,9 +41,9 @@ pub proof fn leaders_are_unique(ensemble: Ensemble, i: Size, j: Size) {
   }
 }
 
-// Rules 1 and 2, from the moment of the acknowledgment on. A write that was acknowledged from cards
-// is on three. Any other has been held by four nodes, and each of them has it unless it's
-// recovering.
+// Rule 1 in NOTES.md, from the moment of the acknowledgment on. A write that was acknowledged from
+// cards is on three. Any other has been held by four nodes, and each of them has it unless it's
+// recovering, when rule 2 keeps it from voting.
 pub proof fn acknowledged_writes_have_copies(ensemble: Ensemble, receipt: Receipt) {
   require ensemble.receipts.has(receipt)
   claim range_list(0, 5).count(id => ensemble.has_copy(id, receipt))
@@ -66,7 +66,7 @@ spec fn Ensemble.has_copy(self, id: NodeId, receipt: Receipt) -> Bool {
   }
 }
 
-// Rule 3. The cluster never carries on without an acknowledged write: no node without it can be the
+// Rule 2. The cluster never carries on without an acknowledged write: no node without it can be the
 // leader of that term or a later one, or commit as far as its place in the log.
 pub proof fn acknowledged_writes_last(ensemble: Ensemble, id: NodeId, receipt: Receipt) {
   require ensemble.receipts.has(receipt)
@@ -79,7 +79,7 @@ pub proof fn acknowledged_writes_last(ensemble: Ensemble, id: NodeId, receipt: R
   commit_has_write(ensemble.history, id, receipt)
 }
 
-// Rule 4. Nodes never disagree about what has been committed, even at different times.
+// Rule 3. Nodes never disagree about what has been committed, even at different times.
 pub proof fn commits_agree(ensemble: Ensemble, i: Size, j: Size) {
   require i < ensemble.past.size, j < ensemble.past.size
 

@@ -317,7 +317,7 @@ fn Watch.expect_careful(edit self, now: Duration, is_lossless: Bool) {
     for leader in everyone.filter(id => is_lossless and @is_leading[id]) {
       time = min(now + 1ms - since, @linked_for[leader][warned])
       for id in everyone.filter(id => @states[id] == :fast and @linked_for[leader][id] > 0s) {
-        // One that a split hid from the leader meanwhile may need longer, as rule 11 allows.
+        // One that a split hid from the leader meanwhile may need longer, as rule 8 allows.
         expect time < if @linked_for[leader][id] >= time { 100ms } else { 140ms }
       }
     }

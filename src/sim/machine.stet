@@ -129,7 +129,7 @@ fn state_after(machine: Machine, start: Duration, arrivals: [List<Input>]) -> St
   require machine.is_warned() and machine.is_free_by(start + 10ms)
   require 0s <= start and start + 25ms < end_of_time
 
-  // Rule 10, whatever arrives, and for as long as the warning lasts.
+  // The start of rule 7 in NOTES.md, whatever arrives, and for as long as the warning lasts.
   claim if arrivals.size >= 25 { result != :fast }
 
   var later = machine

@@ -3,14 +3,7 @@ import ./batteries { Batteries, with_batteries }
 import ./members { name_of }
 import ./messages { Message }
 import ./plan { Step }
-
-fn outcome_of(text: Str, seed: Int = 1) -> Outcome {
-  run(plan.parse(text), Conditions { seed }, :flush_in_trouble)
-}
-
-fn Outcome.is_serving(self) -> Bool { @outages.all(outage => outage.to is not none) }
-
-fn nodes_in(mask: Int) -> List<NodeId> { everyone.filter(id => ((mask >> id) & 1) == 1) }
+import ./simulation/helpers { expect_survives, is_serving, nodes_in, outcome_of, shuffled_cuts }
 
 fn names_in(mask: Int) -> Text { nodes_in(mask).map(id => name_of(id)).join(" ") }
 
@@ -54,22 +47,22 @@ test "that holds at each millisecond around the change to fast mode" {
 test "four nodes go back to fast mode, and three stay careful" {
   expect outcome_of("1s cut E\n3s end").states == [:fast, :fast, :fast, :fast, :off]
   three = outcome_of("1s cut E\n2s cut D\n4s end")
-  expect three.states == [:careful, :careful, :careful, :off, :off] and three.is_serving()
+  expect three.states == [:careful, :careful, :careful, :off, :off] and is_serving(three)
 }
 
 test "cuts that come one at a time lose nothing, in any order and at any pace" (
   order_seed: Int,
   gaps: [u8; 5],
 ) {
-  var order = copy everyone, rng = random.new(order_seed), at = 1s, text = ""
-  rng.shuffle(edit order)
-  for turn, id in order {
-    at += 100ms + 4ms * gaps[turn]
-    text.add("{at} cut {name_of(id)}\n")
+  var rng = random.new(order_seed), at = 1s, times = List<Duration>()
+  for gap in gaps {
+    at += 100ms + 4ms * gap
+    times.push(at)
   }
 
-  outcome = outcome_of("{text}{at + 1s} restore all\n{at + 3s} end", order_seed)
-  expect outcome.lost_writes == 0 and outcome.is_serving()
+  cuts = shuffled_cuts(edit rng, times)
+  outcome = outcome_of("{cuts}{at + 1s} restore all\n{at + 3s} end", order_seed)
+  expect outcome.lost_writes == 0 and is_serving(outcome)
   expect outcome.states == List.filled(5, State.fast)
 }
 
@@ -78,15 +71,10 @@ test "cuts 100 ms apart lose nothing, whenever they start and whatever the load 
   conditions: Conditions,
   start: u16,
 ) {
-  var order = copy everyone, rng = random.new(conditions.seed), at = 1ms * (start % 1500), text = ""
-  rng.shuffle(edit order)
-  for id in order {
-    text.add("{at} cut {name_of(id)}\n")
-    at += 100ms
-  }
-
-  outcome = run(plan.parse("{text}{at} end"), conditions, :flush_in_trouble)
-  expect outcome.lost_writes == 0 and not outcome.stays_stopped
+  var rng = random.new(conditions.seed)
+  first = 1ms * (start % 1500)
+  cuts = shuffled_cuts(edit rng, List.filled_by(5, turn => first + 100ms * turn))
+  expect_survives(plan.parse("{cuts}{first + 500ms} end"), conditions)
 }
 
 test "nor do they with restarts and splits between them" (conditions: Conditions) {
@@ -105,8 +93,7 @@ test "nor do they with restarts and splits between them" (conditions: Conditions
     steps.push(Step { at, action: :cut(rng.sample(everyone, 1)) })
   }
 
-  outcome = run(Plan { steps, end: at }, conditions, :flush_in_trouble)
-  expect outcome.lost_writes == 0 and not outcome.stays_stopped
+  expect_survives(Plan { steps, end: at }, conditions)
 }
 
 // A leads. Each set of nodes is tried.
@@ -115,25 +102,25 @@ test "a simultaneous cut is survived unless it takes the leader and three or fou
   names = names_in(mask)
   outcome = outcome_of("1s cut {names}\n{each(1s, 1050ms, 2s)} restore all\n4s end")
   must_stop = names.starts_with("A") and names.words().count() >= 4
-  expect outcome.stays_stopped == must_stop and outcome.is_serving() == not must_stop
+  expect outcome.stays_stopped == must_stop and is_serving(outcome) == not must_stop
   expect (outcome.lost_writes > 0) == (mask == 31)
 }
 
 test "a cluster that only lacks power hasn't stopped for good" {
   outcome = outcome_of("1s cut C D E\n2s end")
-  expect not outcome.is_serving() and not outcome.stays_stopped
+  expect not is_serving(outcome) and not outcome.stays_stopped
 }
 
 // A, B and C need both D and E as witnesses, and D is out of their reach.
 test "a cluster that's only split hasn't stopped for good" {
   outcome = outcome_of("1s cut A B C\n1s isolate D\n1s restore all\n3s end")
   expect outcome.states == [:recovering, :recovering, :recovering, :careful, :careful]
-  expect not outcome.is_serving() and not outcome.stays_stopped
+  expect not is_serving(outcome) and not outcome.stays_stopped
 }
 
 test "a cluster whose messages are all lost hasn't stopped for good" {
   outcome = run(plan.parse("2s end"), Conditions { loss: 100 }, :flush_in_trouble)
-  expect not outcome.is_serving() and not outcome.stays_stopped
+  expect not is_serving(outcome) and not outcome.stays_stopped
 }
 
 test "looking past the end of the plan adds nothing to the outcome" {
@@ -145,13 +132,13 @@ test "looking past the end of the plan adds nothing to the outcome" {
 
 test "a simultaneous cut in careful mode loses nothing" {
   outcome = outcome_of("1s cut D E\n2s cut all\n3s restore all")
-  expect outcome.lost_writes == 0 and outcome.is_serving()
+  expect outcome.lost_writes == 0 and is_serving(outcome)
 }
 
 test "a leader that's cut off is replaced, and follows when it's back" {
   outcome = outcome_of("1s isolate A\n2s reconnect\n4s end")
   expect outcome.events.filter(event => event.change == :elected).map(event => event.node) == [0, 1]
-  expect outcome.states == List.filled(5, State.fast) and outcome.is_serving()
+  expect outcome.states == List.filled(5, State.fast) and is_serving(outcome)
 }
 
 test "the events say who was cut off, who stepped down and who came back" {
@@ -224,7 +211,7 @@ test "a warned node flushes at once, or right after the flush that marks its car
   outcome = outcome_of("{at} warn {name_of(id)}\n2s end")
   expected: Duration? = if at <= fast_at - 10ms { none } else { max(at, fast_at + 1ms) + 10ms }
   expect outcome.time_of(id, :state(:fast, :careful), 0s) == expected
-  expect outcome.states == List.filled(5, State.careful) and outcome.is_serving()
+  expect outcome.states == List.filled(5, State.careful) and is_serving(outcome)
 }
 
 test "outside fast mode, a warning changes nothing" (conditions: Conditions, mask: u8) {
@@ -382,8 +369,7 @@ test "with any two batteries of 25 ms or more, no plan loses a write or stops th
     (25ms + 1ms * spare, conditions.loss),
   ] {
     chosen = with_batteries(warning_plan(conditions.seed), Batteries { life, fitted })
-    outcome = run(chosen, Conditions { ..conditions, loss }, :flush_in_trouble)
-    expect outcome.lost_writes == 0 and not outcome.stays_stopped
+    expect_survives(chosen, Conditions { ..conditions, loss })
   }
 }
 
@@ -391,8 +377,7 @@ test "that holds for a blackout at each millisecond around the change to fast mo
   mask = each(0b00011, 0b11000)
   mains = plan.parse("{1ms * each(690..740)} cut all\n800ms end")
   chosen = with_batteries(mains, Batteries { life: 25ms, fitted: nodes_in(mask) })
-  outcome = run(chosen, Conditions { rate: each(1, 1000) }, :flush_in_trouble)
-  expect outcome.lost_writes == 0 and not outcome.stays_stopped
+  expect_survives(chosen, Conditions { rate: each(1, 1000) })
 }
 
 test "it holds with any grace, even one that's as long as the batteries or longer" (
@@ -408,17 +393,13 @@ test "it holds with any grace, even one that's as long as the batteries or longe
   }
 
   chosen = with_batteries(warning_plan(conditions.seed), batteries)
-  outcome =
-    run(chosen, Conditions { ..conditions, loss: each(0, conditions.loss / 4) }, :flush_in_trouble)
-  expect outcome.lost_writes == 0 and not outcome.stays_stopped
+  expect_survives(chosen, Conditions { ..conditions, loss: each(0, conditions.loss / 4) })
 }
 
 test "and when such a grace ends at each millisecond around the change to fast mode" {
   mains = plan.parse("{1ms * each(615..665)} cut all\n800ms end")
   batteries = Batteries { life: 100ms, fitted: each(everyone, [0, 1], [3, 4]), grace: 99ms }
-  outcome =
-    run(with_batteries(mains, batteries), Conditions { rate: each(1, 1000) }, :flush_in_trouble)
-  expect outcome.lost_writes == 0 and not outcome.stays_stopped
+  expect_survives(with_batteries(mains, batteries), Conditions { rate: each(1, 1000) })
 }
 
 test "a node whose battery runs out has been warned for 25 ms, or else since its cut" (
@@ -503,26 +484,22 @@ test "a UPS that warns any one node 100 ms ahead is enough, if no message is los
 ) {
   at = 1ms * (start % 1500)
   chosen = plan.parse("{at} warn {name_of(cabled)}\n{at + 100ms} cut all\n{at + 100ms} end")
-  outcome = run(chosen, Conditions { seed, rate }, :flush_in_trouble)
-  expect outcome.lost_writes == 0 and not outcome.stays_stopped
+  expect_survives(chosen, Conditions { seed, rate })
 }
 
 test "batteries and graces don't make cuts that come 100 ms apart lose anything" (
   conditions: Conditions,
   life: u8,
 ) {
-  var order = copy everyone, rng = random.new(conditions.seed), text = ""
-  rng.shuffle(edit order)
-  for turn, id in order { text.add("{1s + 100ms * turn} cut {name_of(id)}\n") }
+  var rng = random.new(conditions.seed)
+  cuts = shuffled_cuts(edit rng, List.filled_by(5, turn => 1s + 100ms * turn))
   batteries = Batteries {
     life: 1ms + 1ms * life,
     fitted: rng.sample(everyone, rng.between(1, 5)),
     grace: each(0ms, 1ms * rng.between(0, life), 24h),
   }
 
-  outcome =
-    run(with_batteries(plan.parse("{text}2s end"), batteries), conditions, :flush_in_trouble)
-  expect outcome.lost_writes == 0 and not outcome.stays_stopped
+  expect_survives(with_batteries(plan.parse("{cuts}2s end"), batteries), conditions)
 }
 
 // The rest of this file is a slow model of when the cluster is unavailable. It judges each

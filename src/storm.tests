@@ -1,5 +1,6 @@
 import ./sim/network { Percent }
 import ./simulation { Conditions }
+import ./simulation/helpers { expect_survives }
 
 test "a storm's steps are in order, and keep to its limits" (
   seed: Int,
@@ -16,8 +17,7 @@ test "a storm's steps are in order, and keep to its limits" (
 }
 
 test "a cluster outlives any storm that takes at most three at once" (seed: Int) {
-  outcome = simulation.run(storm_plan(seed, 20s, 3), Conditions { seed }, :flush_in_trouble)
-  expect not outcome.stays_stopped and outcome.lost_writes == 0
+  expect_survives(storm_plan(seed, 20s, 3), Conditions { seed })
 }
 
 test "whatever the storm and the network, a cluster that has lost a write stays stopped" (

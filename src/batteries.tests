@@ -79,7 +79,7 @@ test "a grace ends when only 25 ms is left" {
   expect_plan(mains, "1s warn E\n1s cut A\n1025ms cut E\n3s end", life: 25ms, grace)
 }
 
-test "that holds for one battery too, and shorter ones warn at their cut" {
+test "a lone battery keeps 25 ms from its grace, and batteries of under 25 ms warn at their cut" {
   alone = Batteries { life: 1s, fitted: [4], grace: 999ms }
   expect with_batteries(plan.parse("1s cut E\n3s end"), alone)
     == plan.parse("1975ms warn E\n2s cut E\n3s end")

@@ -17,7 +17,7 @@ fn refusal(message: Str) -> CommandResult {
 
 const leader_cut: [u8] = embed "../test/leader-cut.out"
 
-test "a plan from a file or from standard input" with scenarios {
+test "a plan is read from a file or from standard input" with scenarios {
   with_tool(() => {
     expected = CommandResult { stdout: leader_cut.utf8_lossy() }
     expect run_command("run plan") == expected
@@ -41,7 +41,8 @@ test "both clusters run at the seed, the rate and the loss that were asked for" 
   })
 }
 
-test "a run of no length, and a network that loses everything" with scenarios {
+test "a run of no length gets a report, and so does a network that loses everything"
+    with scenarios {
   with_tool(() => {
     expect run_command("run -", input: "0s end").stdout.contains("0 of 0 acknowledged")
     expect run_command("run plan --loss 100").stdout.contains("0.000s to the end")
@@ -50,7 +51,7 @@ test "a run of no length, and a network that loses everything" with scenarios {
 
 const lossy: [u8] = embed "../test/lossy.out"
 
-test "a busy network that loses half of its messages" with scenarios {
+test "a busy cluster loses no write on a network that loses half of its messages" with scenarios {
   with_tool(() => {
     expect run_command("run - --rate 1000 --loss 50", input: "5s end")
       == CommandResult { stdout: lossy.utf8_lossy() }
@@ -111,7 +112,7 @@ test "the cluster is unavailable while it has no leader, at a low rate or a high
   })
 }
 
-test "it's unavailable while its leader has no majority, however briefly" with scenarios {
+test "the cluster is unavailable while its leader has no majority, however briefly" with scenarios {
   with_tool(() => {
     splits = "2100ms isolate D E\n2600ms reconnect\n4100ms isolate A B\n4800ms reconnect"
     expect_report("splits.out", "{splits}\n7000ms end")
@@ -274,7 +275,8 @@ test "the report says when a grace was shortened, even if nothing is cut" with s
   })
 }
 
-test "it says so of a grace that's 1 ms too long, and not of one that just fits" with scenarios {
+test "the report has a Grace row for a grace that's 1 ms too long, and not if it just fits"
+    with scenarios {
   with_tool(() => {
     steps = "1s cut C\n1974ms restore C\n3s cut C\n5s end"
     expect_warnings("grace-fits.out", steps, "--battery 1s --fitted C --grace 975ms")

@@ -241,20 +241,20 @@ fn crashed_follower() -> Bench {
   b
 }
 
-test "the old leader's answer is enough, and then the node can vote" {
+test "a node recovers on its old leader's answer, and then can vote" {
   var b = crashed_follower()
   _ = b.hear(0, 1, answer(forgotten))
   expect b.card.log == forgotten and b.card.header.mark is none
   expect b.hear(2, 2, :request_vote(end_of(forgotten))).bodies() == [:vote]
 }
 
-test "a log that reaches a later term is enough" {
+test "a node recovers on an answer whose log reaches a later term" {
   var b = crashed_follower()
   _ = b.hear(2, 2, answer([entry(1, 7), entry(2, 8)]))
   expect not b.node.is_recovering() and b.card.log.size == 2
 }
 
-test "otherwise it takes two witnesses, and the better log wins" {
+test "with no leader's answer or later log, recovery takes two witnesses, and the better log wins" {
   var b = crashed_follower()
   (first, second) = if each(true, false) { (1, 0) } else { (0, 1) }
   for _ in 0..2 { _ = b.hear(2, 2, answer(forgotten[..first])) }

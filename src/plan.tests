@@ -1,4 +1,4 @@
-test "every action, with comments and blank lines" {
+test "a plan's actions are read in order, past comments and blank lines" {
   text =
     "# trouble\n1s cut a B B\n\n1s restore all  # at once\r\n1500ms isolate E\n2s reconnect\n1m end"
   expect parse(text) == Plan {

@@ -39,7 +39,7 @@ test "whenever a node goes, everyone else has flushed within 120 ms" (
   expect not run(steps, Conditions { seed, rate }, :flush_in_trouble).states.has(:fast)
 }
 
-test "that holds at each millisecond around the change to fast mode" {
+test "everyone flushes within 120 ms of a cut at each millisecond around the turn to fast mode" {
   at = 1ms * each(600..730)
   expect not outcome_of("{at} cut E\n{at + 120ms} end").states.has(:fast)
 }
@@ -77,7 +77,9 @@ test "cuts 100 ms apart lose nothing, whenever they start and whatever the load 
   expect_survives(plan.parse("{cuts}{first + 500ms} end"), conditions)
 }
 
-test "nor do they with restarts and splits between them" (conditions: Conditions) {
+test "cuts 100 ms apart lose nothing with restarts and splits between them" (
+  conditions: Conditions,
+) {
   var rng = random.new(conditions.seed), at = 0s, steps = List<Step>()
   for _ in 0..30 {
     // A quiet spell lets the cluster back into fast mode.
@@ -339,7 +341,7 @@ test "a warned node is out of fast mode in 25 ms, and with no loss so is everyon
 }
 
 // B starts term 2 just as it's cut off. After a restart, it would say nothing for 180 ms.
-test "that holds for a warned node that's in a later term than the leader" {
+test "everyone heeds a warning in time when its node is in a later term than the leader" {
   stranded = "1s isolate B C D\n{1ms * each(1172..=1180)} isolate B"
   chosen = plan.parse("{stranded}\n2s cut B\n2s reconnect\n2s restore B\n2s warn B\n2100ms end")
   expect_warnings_heeded(chosen, Conditions { rate: 1 })
@@ -347,7 +349,7 @@ test "that holds for a warned node that's in a later term than the leader" {
   expect outcome.time_of(0, :stepped_down, 2s) is not none and not outcome.states.has(:fast)
 }
 
-test "and for a warning or a reconnection as the cluster turns fast, with a split close behind" {
+test "everyone heeds a warning in time when it arrives as they turn fast, just ahead of a split" {
   at = 690ms + 3ms * each(0..14)
   start = each("{at} warn C", "300ms isolate C\n300ms warn C\n{at + 170ms} reconnect")
   from = plan.parse(start).steps.last()?.at else panic("it has a step")
@@ -373,14 +375,14 @@ test "with any two batteries of 25 ms or more, no plan loses a write or stops th
   }
 }
 
-test "that holds for a blackout at each millisecond around the change to fast mode" {
+test "two batteries of 25 ms save a blackout at each millisecond around the turn to fast mode" {
   mask = each(0b00011, 0b11000)
   mains = plan.parse("{1ms * each(690..740)} cut all\n800ms end")
   chosen = with_batteries(mains, Batteries { life: 25ms, fitted: nodes_in(mask) })
   expect_survives(chosen, Conditions { rate: each(1, 1000) })
 }
 
-test "it holds with any grace, even one that's as long as the batteries or longer" (
+test "two or more batteries of 25 ms save any plan with any grace, even one that outlasts them" (
   conditions: Conditions,
   spare: u8,
 ) {
@@ -396,7 +398,7 @@ test "it holds with any grace, even one that's as long as the batteries or longe
   expect_survives(chosen, Conditions { ..conditions, loss: each(0, conditions.loss / 4) })
 }
 
-test "and when such a grace ends at each millisecond around the change to fast mode" {
+test "batteries save a blackout whose grace ends at each millisecond around the turn to fast mode" {
   mains = plan.parse("{1ms * each(615..665)} cut all\n800ms end")
   batteries = Batteries { life: 100ms, fitted: each(everyone, [0, 1], [3, 4]), grace: 99ms }
   expect_survives(with_batteries(mains, batteries), Conditions { rate: each(1, 1000) })
@@ -616,14 +618,14 @@ test "whatever the plan and the rate, the unavailable periods are exactly the mo
 }
 
 // With half of all messages lost, the write at 1000ms is often still waiting 50 ms later.
-test "they're the model's however a wait ends, on either side of 50 ms" {
+test "the unavailable periods are the model's however a wait ends, on either side of 50 ms" {
   ending = each("end", "cut A\n1300ms end", "isolate A\n1400ms end")
   chosen = plan.parse("{each(1049ms, 1050ms, 1051ms)} {ending}")
   expect_model(chosen, Conditions { seed: each(0..12), rate: 1, loss: 50 })
 }
 
 // C leads first. A is elected before C steps down, and then the split moves to leave A alone.
-test "they're the model's while there are two leaders" {
+test "the unavailable periods are the model's while there are two leaders" {
   text = "0s isolate C D E\n500ms reconnect\n1s isolate C\n{1ms * each(1160..1200)} isolate A\n1500ms end"
   expect_model(plan.parse(text), Conditions { rate: each(1, 200) })
 }

@@ -153,7 +153,7 @@ test "no schedule breaks a rule, and writes resume if two nodes have forgotten n
   _ = play(seed)
 }
 
-test "that holds with warnings too, however short or late" (seed: Int) {
+test "no warning, however short or late, breaks a rule or keeps writes from resuming" (seed: Int) {
   _ = play(seed, gives_warnings: true)
 }
 

@@ -15,7 +15,7 @@ test "nothing crosses a split" {
   expect network.take_arrivals(3ms) == [vote(0, 1), vote(3, 4)]
 }
 
-test "about as many are lost as was asked" {
+test "the network loses about as many messages as was asked" {
   var network = Network(1, 25)
   for _ in 0..1000 { network.send(0s, vote(0, 1)) }
   expect 700 < network.take_arrivals(3ms).size < 800

@@ -37,7 +37,7 @@ fn acknowledge(holders: NodeId, basis: Basis) -> Referee {
   referee
 }
 
-test "an acknowledgment with too few copies" {
+test "the referee refuses an acknowledgment with too few copies" {
   expect acknowledge(3, :memory) fails :too_few_in_memory
   expect acknowledge(4, :cards) fails :too_few_on_cards
 }
@@ -74,7 +74,7 @@ fn machines_with_cards(count: NodeId) -> List<Machine> {
   machines
 }
 
-test "three cards are enough, and two aren't" {
+test "the referee accepts an acknowledgment from three cards, and not from two" {
   var referee = Referee()
   output = Output { ..silence, acks: [Ack { write: 7, index: 0, basis: :cards }] }
   expect referee.judge(machines_with_cards(2), node_with(0, [7]), output) fails :too_few_on_cards
@@ -82,13 +82,13 @@ test "three cards are enough, and two aren't" {
   expect referee.count_lost(machines_with_cards(1)) == 0
 }
 
-test "a write that nobody has any more" {
+test "a write that nobody has any more counts as lost, and a leader without it is refused" {
   var referee = acknowledge(4, :memory)
   expect referee.count_lost(blank_machines()) == 1
   expect referee.judge(blank_machines(), leader_with(1, []), silence) fails :leader_lacks_write
 }
 
-test "a vote from a node that has forgotten a write" {
+test "the referee refuses a vote from a node that has forgotten a write" {
   var referee = acknowledge(4, :memory)
   referee.must_recover[1] = true
   body = each(Body.vote, Body.request_vote(end_of([])))
@@ -96,7 +96,7 @@ test "a vote from a node that has forgotten a write" {
   expect referee.judge(blank_machines(), node_with(1, []), output) fails :voted_too_soon
 }
 
-test "a vote from a node that's still recovering, though it has forgotten nothing" {
+test "the referee refuses a vote from a node that's recovering, though it has forgotten nothing" {
   var referee = Referee()
   referee.must_recover[1] = true
   card = Card { header: Header { term: 1, mark: FastMark { term: 1, leader: 0 } } }
@@ -108,7 +108,7 @@ test "a vote from a node that's still recovering, though it has forgotten nothin
   ) fails :voted_too_soon
 }
 
-test "two leaders in one term" {
+test "the referee refuses a second leader in one term" {
   var referee = Referee()
   referee.judge(blank_machines(), leader_with(0, []), silence)
   expect referee.judge(blank_machines(), leader_with(1, []), silence) fails :two_leaders
@@ -126,7 +126,7 @@ fn committed(id: NodeId, write: WriteId) -> Node {
   node
 }
 
-test "commits that differ" {
+test "the referee refuses commits that differ" {
   var referee = Referee()
   referee.judge(blank_machines(), committed(0, 7), silence)
   expect referee.judge(blank_machines(), committed(1, 8), silence) fails :commits_differ
@@ -238,7 +238,7 @@ test "a node that has led before is refused once a write is replaced, but not wh
   expect career.win_election() fails :leader_lacks_write
 }
 
-test "it's refused if it restarts from a card that lacks a write" {
+test "a node that has led before is refused if it restarts from a card that lacks a write" {
   var career = veteran()
   career.referee.note_power_cut(0, career.machine)
   expect career.referee.judge(

@@ -2,7 +2,7 @@
 import random
 import ../members { NodeId, everyone, name_of }
 import ../plan { Plan }
-import ../simulation { Conditions, Outcome }
+import ../simulation { Change, Conditions, Outcome }
 
 pub fn outcome_of(text: Str, seed: Int = 1) -> Outcome {
   simulation.run(plan.parse(text), Conditions { seed }, :flush_in_trouble)
@@ -16,6 +16,8 @@ pub fn expect_survives(chosen: Plan, conditions: Conditions) {
 
 // The cluster was available when the run ended.
 pub fn is_serving(outcome: Outcome) -> Bool { outcome.outages.all(outage => outage.to is not none) }
+
+pub fn ends_leading(change: Change) -> Bool { change is :stepped_down | :state(_, :off) }
 
 // Each of the mask's low five bits stands for a node, so 0..32 goes through every set of them.
 pub fn nodes_in(mask: Int) -> List<NodeId> { everyone.filter(id => ((mask >> id) & 1) == 1) }

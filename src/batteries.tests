@@ -1,7 +1,13 @@
 import random
 import ./members { everyone }
+import ./node { Policy }
 import ./plan { Action }
-import ./simulation { Conditions }
+import ./sim/client { Rate }
+import ./simulation { Conditions, Event }
+import ./simulation/helpers { expect_survives, nodes_in, shuffled_cuts }
+import ./simulation/warnings { Watch, warning_plan }
+
+// What batteries and graces make of a plan
 
 // D and E have batteries.
 fn expect_plan(mains: Str, expected: Str, life: BatteryLife = 25ms, grace: Grace = 0ms) {
@@ -90,6 +96,143 @@ test "a lone battery keeps 25 ms from its grace, and batteries of under 25 ms wa
     life: 5ms,
     grace: 5ms,
   )
+}
+
+// What batteries and graces do for a whole run
+
+test "with any two batteries of 25 ms or more, no plan loses a write or stops the cluster" (
+  conditions: Conditions,
+  spare: u8,
+) {
+  var rng = random.new(conditions.seed)
+  fitted = rng.sample(everyone, 2)
+  for (life, loss) in [
+    (25ms, 0),
+    (25ms, conditions.loss / 4),
+    (25ms + 1ms * spare, conditions.loss),
+  ] {
+    chosen = with_batteries(warning_plan(conditions.seed), Batteries { life, fitted })
+    expect_survives(chosen, Conditions { ..conditions, loss })
+  }
+}
+
+test "two batteries of 25 ms save a blackout at each millisecond around the turn to fast mode" {
+  mask = each(0b00011, 0b11000)
+  mains = plan.parse("{1ms * each(690..740)} cut all\n800ms end")
+  chosen = with_batteries(mains, Batteries { life: 25ms, fitted: nodes_in(mask) })
+  expect_survives(chosen, Conditions { rate: each(1, 1000) })
+}
+
+test "two or more batteries of 25 ms save any plan with any grace, even one that outlasts them" (
+  conditions: Conditions,
+  spare: u8,
+) {
+  var rng = random.new(conditions.seed)
+  life = 25ms + 1ms * spare
+  batteries = Batteries {
+    life,
+    fitted: rng.sample(everyone, rng.between(2, 5)),
+    grace: each(1ms * rng.below(life.ms()), life, 24h),
+  }
+
+  chosen = with_batteries(warning_plan(conditions.seed), batteries)
+  expect_survives(chosen, Conditions { ..conditions, loss: each(0, conditions.loss / 4) })
+}
+
+test "batteries save a blackout whose grace ends at each millisecond around the turn to fast mode" {
+  mains = plan.parse("{1ms * each(615..665)} cut all\n800ms end")
+  batteries = Batteries { life: 100ms, fitted: each(everyone, [0, 1], [3, 4]), grace: 99ms }
+  expect_survives(with_batteries(mains, batteries), Conditions { rate: each(1, 1000) })
+}
+
+test "a node whose battery runs out has been warned for 25 ms, or else since its cut" (
+  seed: Int,
+  spare: u8,
+) {
+  var rng = random.new(seed), watch = Watch {}
+  life = 1ms + 1ms * spare
+  fitted = rng.sample(everyone, rng.between(1, 5))
+  grace = each(0ms, 1ms * rng.below(life.ms()), life, 24h)
+  chosen = with_batteries(warning_plan(seed), Batteries { life, fitted, grace })
+  for event in simulation.run(chosen, Conditions { seed, rate: 1 }, :flush_in_trouble).events {
+    if event.change is :state(_, :off) and fitted.has(event.node) {
+      expect watch.warned_at[event.node] is some(since) and event.at - since >= min(life, 25ms)
+    }
+
+    watch.see(event)
+  }
+}
+
+test "batteries that save a blackout's writes with no grace save them with any" (
+  seed: Int,
+  rate: Rate,
+  spare: u8,
+) {
+  var rng = random.new(seed)
+  life = each(1ms * rng.between(1, 24), 25ms + 1ms * spare)
+  fitted = rng.sample(everyone, each(1, rng.between(2, 5)))
+  at = 1ms * rng.between(600, 1000)  // Fast mode first comes at about 700 ms.
+  mains = plan.parse("{at} cut all\n{at + life} end")
+  outcomes = [0ms, each(1ms * rng.below(life.ms()), 24h)].map(grace => {
+    chosen = with_batteries(mains, Batteries { life, fitted, grace })
+    simulation.run(chosen, Conditions { seed, rate }, :flush_in_trouble)
+  })
+
+  if outcomes[0].lost_writes == 0 { expect outcomes[1].lost_writes == 0 }
+}
+
+fn power_cuts(events: [Event]) -> List<(Duration, NodeId)> {
+  events.filter(event => event.change is :state(_, :off)).map(event => (event.at, event.node))
+}
+
+test "a node loses power at the same moment with a grace as without one" (seed: Int, spare: u8) {
+  var rng = random.new(seed)
+  life = 1ms + 1ms * spare
+  fitted = rng.sample(everyone, rng.between(1, 5))
+  cuts = [0ms, 1ms * rng.below(life.ms()), life, 24h].map(grace => {
+    chosen = with_batteries(warning_plan(seed), Batteries { life, fitted, grace })
+    power_cuts(simulation.run(chosen, Conditions { seed, rate: 1 }, :flush_in_trouble).events)
+  })
+
+  expect cuts.all(with_grace => with_grace == cuts[0])
+}
+
+// Some of these cuts begin as the last one ends, and some end in the last millisecond that they
+// can.
+test "cuts that are over before a warning leave a run just as a calm one" (
+  conditions: Conditions,
+  policy: Policy,
+) {
+  (life, grace, longest) =
+    each((5m, 300ms, 299ms), (100ms, 24h, 74ms), (45ms, 1s, 19ms), (27ms, 2ms, 1ms))
+  var rng = random.new(conditions.seed), at = 0s, steps = List<Step>()
+  while at < 1500ms {
+    at += 1ms * rng.between(0, [0, 200][rng.below(2)])
+    nodes = rng.sample(everyone, rng.between(1, 5))
+    steps.push(Step { at, action: :cut(nodes) })
+    at += if rng.chance(0.5) { longest } else { 1ms * rng.between(0, longest.ms()) }
+    steps.push(Step { at, action: :restore(nodes) })
+  }
+
+  end = at + 400ms
+  chosen = with_batteries(Plan { steps, end }, Batteries { life, fitted: everyone, grace })
+  expect simulation.run(chosen, conditions, policy)
+    == simulation.run(Plan { steps: [], end }, conditions, policy)
+}
+
+test "batteries and graces don't make cuts that come 100 ms apart lose anything" (
+  conditions: Conditions,
+  life: u8,
+) {
+  var rng = random.new(conditions.seed)
+  cuts = shuffled_cuts(edit rng, List.filled_by(5, turn => 1s + 100ms * turn))
+  batteries = Batteries {
+    life: 1ms + 1ms * life,
+    fitted: rng.sample(everyone, rng.between(1, 5)),
+    grace: each(0ms, 1ms * rng.between(0, life), 24h),
+  }
+
+  expect_survives(with_batteries(plan.parse("{cuts}2s end"), batteries), conditions)
 }
 
 // The rest of this file is a slow model of who has power. It counts each battery down, a

@@ -15,11 +15,21 @@ fn refusal(message: Str) -> CommandResult {
   CommandResult { exit_code: 2, stderr: "flushsim: {message}\n" }
 }
 
-const leader_cut: [u8] = embed "../test/leader-cut.out"
+// Most of these are the owner's cases. They're copied here because the files that they came in are
+// rewritten between tickets.
+const saved_reports = embed "../test/reports/"
+
+// A run that succeeds, and prints exactly this file of test/reports/.
+fn saved_report(name: Str) -> CommandResult {
+  (_, text) = saved_reports.first_where(file => file.0 == name) else panic("the report is saved")
+  CommandResult { stdout: text.utf8_lossy() }
+}
+
+// Commands
 
 test "a plan is read from a file or from standard input" with scenarios {
   with_tool(() => {
-    expected = CommandResult { stdout: leader_cut.utf8_lossy() }
+    expected = saved_report("commands/leader-cut.out")
     expect run_command("run plan") == expected
     expect run_command("run -", input: "1s cut A\n2s restore A\n3s end") == expected
     expect run_command("run plan --seed 2") != expected
@@ -49,12 +59,10 @@ test "a run of no length gets a report, and so does a network that loses everyth
   })
 }
 
-const lossy: [u8] = embed "../test/lossy.out"
-
 test "a busy cluster loses no write on a network that loses half of its messages" with scenarios {
   with_tool(() => {
     expect run_command("run - --rate 1000 --loss 50", input: "5s end")
-      == CommandResult { stdout: lossy.utf8_lossy() }
+      == saved_report("commands/lossy.out")
   })
 }
 
@@ -93,73 +101,81 @@ test "bad input is refused" with scenarios {
   })
 }
 
-const unavailable_reports = embed "../test/unavailable/"
-
-fn expect_report(name: Str, steps: Str, rate: Rate = 1) {
-  (_, expected) = unavailable_reports.first_where(file => file.0 == name) else panic("it's there")
-  expect run_command("run - --rate {rate}", input: steps)
-    == CommandResult { stdout: expected.utf8_lossy() }
+test "the help names the warn step and the options for batteries" with scenarios {
+  with_tool(() => {
+    help = run_command("--help").stdout
+    expect ["warn A B", "--battery TIME", "--fitted NODES", "--grace TIME"].all(
+      form => help.contains(form)
+    )
+  })
 }
+
+// Unavailable periods
 
 test "the cluster is unavailable while it has no leader, at a low rate or a high one"
     with scenarios {
   with_tool(() => {
     cuts = "2050ms cut A\n2150ms cut B\n2250ms cut C\n2350ms cut D\n2450ms cut E"
-    expect_report("staggered.out", "{cuts}\n2700ms restore all\n5000ms end")
-    expect_report("staggered-busy.out", "{cuts}\n2700ms restore all\n5000ms end", rate: 50)
-    expect_report("leader-gone.out", "2100ms cut A\n5000ms end")
-    expect_report("blackout.out", "2100ms cut all\n2750ms restore all\n5000ms end")
+    expect run_command("run - --rate 1", input: "{cuts}\n2700ms restore all\n5000ms end")
+      == saved_report("unavailable/staggered.out")
+    expect run_command("run - --rate 50", input: "{cuts}\n2700ms restore all\n5000ms end")
+      == saved_report("unavailable/staggered-busy.out")
+    expect run_command("run - --rate 1", input: "2100ms cut A\n5000ms end")
+      == saved_report("unavailable/leader-gone.out")
+    expect run_command("run - --rate 1", input: "2100ms cut all\n2750ms restore all\n5000ms end")
+      == saved_report("unavailable/blackout.out")
   })
 }
 
 test "the cluster is unavailable while its leader has no majority, however briefly" with scenarios {
   with_tool(() => {
     splits = "2100ms isolate D E\n2600ms reconnect\n4100ms isolate A B\n4800ms reconnect"
-    expect_report("splits.out", "{splits}\n7000ms end")
-    expect_report("brief-cut.out", "2100ms cut D E\n3300ms cut C\n3320ms restore C\n5000ms end")
+    expect run_command("run - --rate 1", input: "{splits}\n7000ms end")
+      == saved_report("unavailable/splits.out")
+    expect run_command(
+      "run - --rate 1",
+      input: "2100ms cut D E\n3300ms cut C\n3320ms restore C\n5000ms end",
+    ) == saved_report("unavailable/brief-cut.out")
   })
 }
 
 test "a long wait and a lost majority that overlap are one period" with scenarios {
   with_tool(() => {
-    expect_report("long-wait.out", "1100ms cut D E\n2990ms cut C\n3070ms restore C\n5000ms end")
+    expect run_command(
+      "run - --rate 1",
+      input: "1100ms cut D E\n2990ms cut C\n3070ms restore C\n5000ms end",
+    ) == saved_report("unavailable/long-wait.out")
   })
 }
 
-const warning_reports = embed "../test/warnings/"
-
-fn warning_report(name: Str) -> CommandResult {
-  (_, expected) = warning_reports.first_where(file => file.0 == name) else panic("it's there")
-  CommandResult { stdout: expected.utf8_lossy() }
-}
-
-fn expect_warnings(name: Str, steps: Str, options: Str = "--rate 1") {
-  expect run_command("run - {options}", input: steps) == warning_report(name)
-}
+// Warnings and batteries
 
 test "a warning saves the cluster from a blackout, unless it has crashed already" with scenarios {
   with_tool(() => {
-    expect_warnings(
-      "in-time.out",
-      "2100ms warn all\n2125ms cut all\n3000ms restore all\n3100ms end",
-    )
-    expect_warnings("before-fast.out", "300ms warn C\n990ms cut all\n2000ms end")
+    expect run_command(
+      "run - --rate 1",
+      input: "2100ms warn all\n2125ms cut all\n3000ms restore all\n3100ms end",
+    ) == saved_report("warnings/in-time.out")
+    expect run_command("run - --rate 1", input: "300ms warn C\n990ms cut all\n2000ms end")
+      == saved_report("warnings/before-fast.out")
     crash = "2100ms cut all\n2200ms warn A\n2500ms restore all"
     again = "3100ms warn all\n3150ms restore E\n3200ms cut all\n3300ms restore all"
-    expect_warnings("recovering.out", "{crash}\n{again}\n3400ms end")
+    expect run_command("run - --rate 1", input: "{crash}\n{again}\n3400ms end")
+      == saved_report("warnings/recovering.out")
   })
 }
 
 test "a blackout takes two batteries that outlast a flush" with scenarios {
   with_tool(() => {
     blackout = "2100ms cut all\n3000ms end"
-    expect_warnings("too-late.out", blackout, "--rate 1 --battery 10ms")
-    expect_warnings("one-battery.out", blackout, "--rate 1 --battery 25ms --fitted e")
-    expect_warnings(
-      "two-batteries.out",
-      "2100ms cut all\n3000ms restore D E\n3100ms end",
-      "--rate 1 --battery 11ms --fitted D,E",
-    )
+    expect run_command("run - --rate 1 --battery 10ms", input: blackout)
+      == saved_report("batteries/too-late.out")
+    expect run_command("run - --rate 1 --battery 25ms --fitted e", input: blackout)
+      == saved_report("batteries/one-battery.out")
+    expect run_command(
+      "run - --rate 1 --battery 11ms --fitted D,E",
+      input: "2100ms cut all\n3000ms restore D E\n3100ms end",
+    ) == saved_report("batteries/two-batteries.out")
   })
 }
 
@@ -167,7 +183,8 @@ test "a battery runs from the first cut until it's empty or restored" with scena
   with_tool(() => {
     first = "1000ms cut all\n1200ms cut D\n1400ms restore A B\n1500ms restore C"
     second = "1600ms warn B\n1700ms cut A\n1800ms cut B"
-    expect_warnings("refilled.out", "{first}\n{second}\n2250ms end", "--loss 100 --battery 500ms")
+    expect run_command("run - --loss 100 --battery 500ms", input: "{first}\n{second}\n2250ms end")
+      == saved_report("batteries/refilled.out")
   })
 }
 
@@ -199,11 +216,14 @@ test "bad batteries are refused" with scenarios {
   })
 }
 
+// Graces
+
 test "a short cut is sat out, and a longer one warns when its grace ends" with scenarios {
   with_tool(() => {
-    expect_warnings("sat-out.out", "10s cut all\n70s restore all", "--battery 5m --grace 2m")
+    expect run_command("run - --battery 5m --grace 2m", input: "10s cut all\n70s restore all")
+      == saved_report("graces/sat-out.out")
     expect run_command("demo blackout --battery 1s --grace 600ms")
-      == warning_report("grace-ends.out")
+      == saved_report("graces/ends.out")
   })
 }
 
@@ -211,28 +231,26 @@ test "a grace runs from the first cut until it's over, restored or overtaken by 
     with scenarios {
   with_tool(() => {
     first = "1s cut D E\n1500ms cut E\n1999ms restore D\n2s restore E"
-    expect_warnings(
-      "grace-restored.out",
-      "{first}\n3s cut D\n4500ms restore D\n6s end",
-      "--battery 10s --grace 1s --fitted D,E",
-    )
-    expect_warnings(
-      "grace-warned.out",
-      "1s cut C E\n1200ms warn C\n4s restore all\n5s cut D\n5900ms end",
-      "--battery 2s --grace 1s --fitted C,D",
-    )
-    expect_warnings(
-      "grace-order.out",
-      "1s cut E\n1500ms cut D B\n2s warn A\n2400ms end",
-      "--battery 1s --grace 500ms",
-    )
+    expect run_command(
+      "run - --battery 10s --grace 1s --fitted D,E",
+      input: "{first}\n3s cut D\n4500ms restore D\n6s end",
+    ) == saved_report("graces/restored.out")
+    expect run_command(
+      "run - --battery 2s --grace 1s --fitted C,D",
+      input: "1s cut C E\n1200ms warn C\n4s restore all\n5s cut D\n5900ms end",
+    ) == saved_report("graces/warned.out")
+    expect run_command(
+      "run - --battery 1s --grace 500ms",
+      input: "1s cut E\n1500ms cut D B\n2s warn A\n2400ms end",
+    ) == saved_report("graces/order.out")
   })
 }
 
 test "with no grace, or 0ms, a cut warns at once" with scenarios {
   with_tool(() => {
     options = "--battery 5ms --fitted D,E{each("", " --grace 0ms")}"
-    expect_warnings("no-grace.out", "1s cut E A D\n2s restore all\n3s end", options)
+    expect run_command("run - {options}", input: "1s cut E A D\n2s restore all\n3s end")
+      == saved_report("graces/no-grace.out")
   })
 }
 
@@ -261,17 +279,16 @@ test "a grace doesn't lose the writes that short batteries, or the leader's alon
 
 test "the report says when a grace was shortened, even if nothing is cut" with scenarios {
   with_tool(() => {
-    expect_warnings(
-      "grace-shortened.out",
-      "10s cut all\n69990ms restore all",
-      "--battery 1m --grace 1m",
-    )
-    expect_warnings("grace-to-nothing.out", "2s cut all\n3s end", "--battery 10ms --grace 1ms")
-    expect_warnings("grace-unused.out", "2s end", "--battery 5m --fitted E --grace 24h")
+    expect run_command("run - --battery 1m --grace 1m", input: "10s cut all\n69990ms restore all")
+      == saved_report("graces/shortened.out")
+    expect run_command("run - --battery 10ms --grace 1ms", input: "2s cut all\n3s end")
+      == saved_report("graces/to-nothing.out")
+    expect run_command("run - --battery 5m --fitted E --grace 24h", input: "2s end")
+      == saved_report("graces/unused.out")
     expect run_command("demo blackout --battery 24ms --grace 1s")
-      == warning_report("short-batteries.out")
+      == saved_report("graces/short-batteries.out")
     expect run_command("demo blackout --battery 50ms --fitted A --grace 1s")
-      == warning_report("leaders-battery.out")
+      == saved_report("graces/leaders-battery.out")
   })
 }
 
@@ -279,8 +296,10 @@ test "the report has a Grace row for a grace that's 1 ms too long, and not if it
     with scenarios {
   with_tool(() => {
     steps = "1s cut C\n1974ms restore C\n3s cut C\n5s end"
-    expect_warnings("grace-fits.out", steps, "--battery 1s --fitted C --grace 975ms")
-    expect_warnings("grace-just-over.out", steps, "--battery 1s --fitted C --grace 976ms")
+    expect run_command("run - --battery 1s --fitted C --grace 975ms", input: steps)
+      == saved_report("graces/fits.out")
+    expect run_command("run - --battery 1s --fitted C --grace 976ms", input: steps)
+      == saved_report("graces/just-over.out")
   })
 }
 
@@ -325,14 +344,5 @@ test "a bad grace is refused" with scenarios {
       refused = run_command("storm --battery 1m --grace={grace}")
       expect refused.exit_code == 2 and refused.stdout == "" and refused.stderr.contains("--grace")
     }
-  })
-}
-
-test "the help names the warn step and the options for batteries" with scenarios {
-  with_tool(() => {
-    help = run_command("--help").stdout
-    expect ["warn A B", "--battery TIME", "--fitted NODES", "--grace TIME"].all(
-      form => help.contains(form)
-    )
   })
 }

@@ -1,6 +1,6 @@
 // These tests run the real main on a simulated machine.
 import time
-import server/scenarios { CommandResult, run_command }
+import server/scenarios { CommandResult, run_command, write_file }
 
 fn with_tool(scene: fn()) {
   scenarios.run(
@@ -36,6 +36,22 @@ test "a plan is read from a file or from standard input" with scenarios {
   })
 }
 
+test "a plan may have CR LF, comments, repeated or small names, and parts of a millisecond"
+    with scenarios {
+  with_tool(() => {
+    steps = "1.5s cut e e   # twice, in lower case\r\n2000.2ms restore all\r\n"
+    write_file("rehearsal.plan", "# A rehearsal\r\n\r\n{steps}")
+    expect run_command("run rehearsal.plan --rate 10") == saved_report("commands/rehearsal.out")
+  })
+}
+
+test "each split replaces the last, and isolating all five ends it" with scenarios {
+  with_tool(() => {
+    steps = "1s isolate A B\n2s isolate A\n3s isolate all\n4s reconnect\n5s end\n"
+    expect run_command("run - --rate 10", input: steps) == saved_report("commands/moving-split.out")
+  })
+}
+
 test "both clusters run at the seed, the rate and the loss that were asked for" (
   conditions: Conditions,
 ) with scenarios {
@@ -54,7 +70,7 @@ test "both clusters run at the seed, the rate and the loss that were asked for" 
 test "a run of no length gets a report, and so does a network that loses everything"
     with scenarios {
   with_tool(() => {
-    expect run_command("run -", input: "0s end").stdout.contains("0 of 0 acknowledged")
+    expect run_command("run -", input: "0s end\n") == saved_report("commands/no-length.out")
     expect run_command("run plan --loss 100").stdout.contains("0.000s to the end")
   })
 }
@@ -68,6 +84,8 @@ test "a busy cluster loses no write on a network that loses half of its messages
 
 test "a demo is chosen by name" with scenarios {
   with_tool(() => {
+    expect run_command("demo staggered") == saved_report("commands/staggered-demo.out")
+    expect run_command("demo split") == saved_report("commands/split-demo.out")
     expect run_command("demo blackout").stdout.contains("The cluster stays stopped")
     expect run_command("demo flood").exit_code == 2
   })
@@ -75,6 +93,8 @@ test "a demo is chosen by name" with scenarios {
 
 test "a storm is repeated by its seed" with scenarios {
   with_tool(() => {
+    expect run_command("storm --for 15s --seed 7 --at-once 2 --loss 5")
+      == saved_report("commands/storm.out")
     first = run_command("storm --for 10s --seed 7")
     expect first.exit_code == 0 and first.stdout.contains("of 500 acknowledged")
     expect run_command("storm --for 10s --seed 7") == first
@@ -95,6 +115,8 @@ test "bad input is refused" with scenarios {
       == refusal("line 2: expected `all`, or names from A to E")
     expect run_command("run -", input: "1s alert A")
       == refusal("line 1: expected cut, warn, restore, isolate, reconnect or end after the time")
+    expect run_command("run -", input: "# late\n2s cut A\n\n1s restore A\n")
+      == refusal("line 4: this time is earlier than the one before it")
     for option in ["--rate 0", "--rate 1001", "--loss 101", "--loss=-1"] {
       expect run_command("run plan {option}").exit_code == 2
     }
@@ -256,6 +278,8 @@ test "with no grace, or 0ms, a cut warns at once" with scenarios {
 
 test "a storm takes a grace, and too long a grace doesn't lose a blackout's writes" with scenarios {
   with_tool(() => {
+    expect run_command("storm --for 10s --seed 3 --battery 500ms --fitted A,E --grace 1s")
+      == saved_report("graces/storm.out")
     batteries = Batteries { life: 1s, fitted: everyone, grace: 500ms }
     expect run_command("storm --for 20s --seed 7 --battery 1s --grace 500ms").stdout
       == simulate_and_report(with_batteries(storm_plan(7, 20s, 3), batteries), Conditions {

@@ -1,10 +1,13 @@
 // Watches the whole cluster, and fails as soon as a rule is broken. It judges by what's really in
-// each memory and on each card, and shares none of the nodes' arithmetic.
+// each memory and on each card, and counts the copies itself.
+//
+// It doesn't read every log from the start, which would be slow. The search in promises.stet trusts
+// each flush's `keep` to say how much of the node's log is unchanged.
 import ../entries { Entry, Term, WriteId }
 import ../members { NodeId, member_count }
 import ../node { Ack, Node, Output }
-import ../quorum { Basis }
 import ./machine { Machine }
+import ./promises { Promise, Promises }
 
 pub table Violation  | message: LogLine {
   too_few_in_memory  | "a write was acknowledged from memory without four holders"
@@ -16,18 +19,8 @@ pub table Violation  | message: LogLine {
   commits_differ     | "two nodes committed different entries"
 }
 
-// An acknowledged write, and where it belongs in the log.
-type Promise { write: WriteId, term: Term, index: Size, basis: Basis }
-
-fn Promise.is_in(self, log: [Entry]) -> Bool {
-  log.get(@index) == Entry { term: @term, write: @write }
-}
-
 pub type Referee {
-  promises: List<Promise> = [],  // In the order of their places in the log.
-  // Each node's log is known to hold every promise that belongs before this place. That's moved
-  // back whenever it may have stopped being true, so an election only has to look at the rest.
-  vetted: [Size; member_count] = [0; member_count],
+  promises: Promises = Promises(),
   committed: List<Entry> = [],
   leaders: Map<Term, NodeId> = Map(),
   // How much of each node's log has been compared with `committed` since it last started.
@@ -43,24 +36,28 @@ pub fn Referee.new() -> Referee { Referee {} }
 pub fn Referee.note_power_cut(edit self, id: NodeId, machine: Machine) {
   if machine.state == :fast { @must_recover[id] = true }
   @compared[id] = 0
-  @vetted[id] = 0
+  @promises.look_again(id, from: 0)
 }
 
 // Judges a node's output, as it leaves the machine.
 pub fn Referee.judge(edit self, machines: [Machine], node: Node, output: Output) fails Violation {
   // A node flushes as it's elected, so by then its flushes have shown every change to its log.
-  if output.flush is some(flush) { @vetted[node.id] = min(@vetted[node.id], flush.keep) }
+  if output.flush is some(flush) { @promises.look_again(node.id, from: flush.keep) }
 
   @note_log(node)
   @check_votes(node, output)
   @check_commits(node)
-  if node.is_leader() { @check_leader(node) }
+  if node.is_leader() and @leaders.get(node.header.term) != node.id {
+    @check_term_is_free(node)
+    @check_has_every_write(node)
+  }
+
   for ack in output.acks { @check_ack(machines, node, ack) }
 }
 
 // Counts the acknowledged writes that are in no memory and on no card.
 pub fn Referee.count_lost(self, machines: [Machine]) -> Int {
-  @promises.count(promise => not machines.any(machine => has_copy(machine, promise)))
+  @promises.list.count(promise => not machines.any(machine => has_copy(machine, promise)))
 }
 
 fn has_copy(machine: Machine, promise: Promise) -> Bool {
@@ -84,7 +81,7 @@ fn Referee.note_log(edit self, node: Node) {
 fn Referee.check_votes(edit self, node: Node, output: Output) {
   if not @must_recover[node.id] { return }
   if not output.messages.any(message => message.body is :vote | :request_vote(_)) { return }
-  if node.is_recovering() or @promises.any(promise => @has_forgotten(node, promise)) {
+  if node.is_recovering() or @promises.list.any(promise => @has_forgotten(node, promise)) {
     fail Violation.voted_too_soon
   }
 
@@ -105,24 +102,17 @@ fn Referee.check_commits(edit self, node: Node) {
   @compared[node.id] = node.committed
 }
 
-fn Referee.check_leader(edit self, node: Node) {
-  term = node.header.term
-  if @leaders.put(term, node.id) is some(known) {
-    if known != node.id { fail Violation.two_leaders }
-    return
+fn Referee.check_term_is_free(edit self, new_leader: Node) {
+  if @leaders.has(new_leader.header.term) { fail Violation.two_leaders }
+  @leaders[new_leader.header.term] = new_leader.id
+}
+
+// Late votes can elect a leader whose term is already over. It owes nothing to later terms.
+fn Referee.check_has_every_write(edit self, new_leader: Node) {
+  missing = @promises.missing_from(new_leader.id, new_leader.log)
+  if missing.any(promise => promise.term < new_leader.header.term) {
+    fail Violation.leader_lacks_write
   }
-
-  var first_gap = node.log.size
-  for promise in reverse @promises {
-    if promise.index < @vetted[node.id] { break }
-    if promise.is_in(node.log) { continue }
-
-    // Late votes can elect a leader whose term is already over. It owes nothing to later terms.
-    if promise.term < term { fail Violation.leader_lacks_write }
-    first_gap = min(first_gap, promise.index)
-  }
-
-  @vetted[node.id] = first_gap
 }
 
 fn Referee.check_ack(edit self, machines: [Machine], leader: Node, ack: Ack) {
@@ -142,12 +132,5 @@ fn Referee.check_ack(edit self, machines: [Machine], leader: Node, ack: Ack) {
     }
   }
 
-  @note_promise(promise)
-}
-
-// It goes at the end, unless it's late news from a leader that has been replaced.
-fn Referee.note_promise(edit self, promise: Promise) {
-  before = @promises.find_last_where(each => each.index <= promise.index)
-  @promises.insert(if before is some(at) { at + 1 } else { 0 }, promise)
-  for edit vetted in @vetted { vetted = min(vetted, promise.index) }
+  @promises.add(promise)
 }

@@ -3,7 +3,7 @@ import random
 import ../card { Card, FastMark, Header }
 import ../entries { end_of }
 import ../messages { Append, Body, Message }
-import ../quorum { Mode }
+import ../quorum { Basis, Mode }
 
 fn blank_machines() -> List<Machine> { List.filled(5, Machine(0, :flush_in_trouble)) }
 

@@ -1,11 +1,14 @@
 // Watches the whole cluster, and fails as soon as a rule is broken. It judges by what's really in
 // each memory and on each card, and counts the copies itself.
 //
-// It doesn't read every log from the start, which would be slow. The search in promises.stet trusts
-// each flush's `keep` to say how much of the node's log is unchanged.
-import ../entries { Entry, Term, WriteId }
+// It doesn't read every log from the start, which would be slow, and so it takes some things on
+// trust. promises.stet trusts each flush's `keep` to say how much of the node's log is unchanged.
+// holders.stet trusts an entry to have the same ones ahead of it whenever a node has it. And a
+// node's commits are each compared only once, until it restarts.
+import ../entries { Entry, Term }
 import ../members { NodeId, member_count }
 import ../node { Ack, Node, Output }
+import ./holders { Holders }
 import ./machine { Machine }
 import ./promises { Promise, Promises }
 
@@ -21,13 +24,11 @@ pub table Violation  | message: LogLine {
 
 pub type Referee {
   promises: Promises = Promises(),
+  holders: Holders = Holders(),
   committed: List<Entry> = [],
   leaders: Map<Term, NodeId> = Map(),
   // How much of each node's log has been compared with `committed` since it last started.
   compared: [Size; member_count] = [0; member_count],
-  holders: Map<WriteId, [Bool; member_count]> = Map(),  // Who has ever had each write in memory.
-  // The same for each term's first entry, which has no write.
-  openings: Set<(NodeId, Term)> = Set(),
   must_recover: [Bool; member_count] = [false; member_count],
 }
 
@@ -44,7 +45,7 @@ pub fn Referee.judge(edit self, machines: [Machine], node: Node, output: Output)
   // A node flushes as it's elected, so by then its flushes have shown every change to its log.
   if output.flush is some(flush) { @promises.look_again(node.id, from: flush.keep) }
 
-  @note_log(node)
+  @holders.note_log(node.id, node.log)
   @check_votes(node, output)
   @check_commits(node)
   if node.is_leader() and @leaders.get(node.header.term) != node.id {
@@ -64,18 +65,6 @@ fn has_copy(machine: Machine, promise: Promise) -> Bool {
   promise.is_in(machine.card.log) or (machine.node() is some(node) and promise.is_in(node.log))
 }
 
-// Works back from the end of the log, as far as the first entry that has been seen there before.
-fn Referee.note_log(edit self, node: Node) {
-  for entry in reverse node.log {
-    if entry.write is some(write) {
-      edit holders = @holders.get_or_insert(write, [false; member_count])
-      if replace(edit holders[node.id], true) { break }
-    } else if not @openings.add((node.id, entry.term)) {
-      break
-    }
-  }
-}
-
 // A node's own word that it has recovered isn't enough. It has to have every write from memory that
 // it once held.
 fn Referee.check_votes(edit self, node: Node, output: Output) {
@@ -90,7 +79,9 @@ fn Referee.check_votes(edit self, node: Node, output: Output) {
 
 // This runs for every write so far, so the slow lookup of its holders comes last.
 fn Referee.has_forgotten(self, node: Node, promise: Promise) -> Bool {
-  promise.basis == :memory and not promise.is_in(node.log) and @holders[promise.write][node.id]
+  promise.basis == :memory
+    and not promise.is_in(node.log)
+    and @holders.has_held(node.id, promise.write)
 }
 
 fn Referee.check_commits(edit self, node: Node) {
@@ -127,9 +118,7 @@ fn Referee.check_ack(edit self, machines: [Machine], leader: Node, ack: Ack) {
     :cards => if machines.count(machine => promise.is_in(machine.card.log)) < 3 {
       fail Violation.too_few_on_cards
     }
-    :memory => if @holders[ack.write].count(has_held => has_held) < 4 {
-      fail Violation.too_few_in_memory
-    }
+    :memory => if @holders.count(ack.write) < 4 { fail Violation.too_few_in_memory }
   }
 
   @promises.add(promise)

@@ -1,7 +1,7 @@
 // The referee has to object when it's shown a broken rule.
 import random
 import ../card { Card, FastMark, Header }
-import ../entries { end_of }
+import ../entries { WriteId, end_of }
 import ../messages { Append, Body, Message }
 import ../quorum { Basis, Mode }
 
@@ -183,7 +183,7 @@ fn Career.follow(edit self, keep: Size, mode: Mode) {
 
 fn Career.promise(edit self, index: Size, term: Term, write: WriteId) {
   leader = Node.boot(1, Card { header: Header { term } }, :flush_in_trouble, 0s)
-  @referee.holders[write] = [true; 5]
+  for id in 0..5 { @referee.holders.note_log(id, [Entry { term, write }]) }
   @referee.check_ack(blank_machines(), leader, Ack { write, index, basis: :memory })
   @promises.push(Promise { write, term, index, basis: :memory })
 }

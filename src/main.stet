@@ -54,22 +54,26 @@ fn Options.batteries(self) -> Batteries? {
   Batteries { life: try @battery, fitted: @fitted?.nodes else everyone, grace: @grace else 0ms }
 }
 
+// Returns what the mains and the network do, whatever batteries the nodes have.
 fn choose_plan(options: Options) -> Plan {
-  mains = match options.command {
+  match options.command {
     :run(file) => read_plan(file.path())
     :demo(demo) => demo.plan()
     :storm(storm) => storm_plan(options.seed, storm.length, storm.at_once)
   }
-
-  batteries = options.batteries() else return mains
-  with_batteries(mains, batteries)
 }
 
-// The batteries are already worked into the plan, and are only for the report.
-fn simulate_and_report(chosen: Plan, conditions: Conditions, batteries: Batteries? = none) -> Text {
+fn simulate_and_report(take mains: Plan, batteries: Batteries?, conditions: Conditions) -> Text {
   // The savings are only fair if the two runs differ in nothing but their policy.
-  claim before simulation.run(steps, given, _) { steps == chosen and given == conditions }
+  spec asked_for = if batteries is some(bought) {
+    with_batteries(old mains, bought)
+  } else {
+    old mains
+  }
 
+  claim before simulation.run(steps, given, _) { steps == asked_for and given == conditions }
+
+  chosen = if batteries is some(bought) { with_batteries(mains, bought) } else { mains }
   report.render(
     simulation.run(chosen, conditions, :flush_in_trouble),
     simulation.run(chosen, conditions, :always_flush),
@@ -82,7 +86,7 @@ fn main() -> u8 {
   claim (result == 1) == (simulation.run failed _)
 
   options = cli.read<Options>("flushsim") catch e { return cli.report(e) }
-  chosen = choose_plan(options) catch e {
+  mains = choose_plan(options) catch e {
     return match e {
       io.Error(reason) => io.report(2, "flushsim: {reason}")
       plan.BadLine(bad) => io.report(2, "flushsim: line {bad.number}: {bad.mistake.message}")
@@ -90,7 +94,7 @@ fn main() -> u8 {
   }
 
   conditions = Conditions { seed: options.seed, rate: options.rate, loss: options.loss }
-  text = simulate_and_report(chosen, conditions, options.batteries()) catch violation {
+  text = simulate_and_report(mains, options.batteries(), conditions) catch violation {
     return io.report(1, "flushsim: a rule was broken: {violation.message}")
   }
 

@@ -25,6 +25,15 @@ fn saved_report(name: Str) -> CommandResult {
   CommandResult { stdout: text.utf8_lossy() }
 }
 
+// The report of these very steps, made without the command's help. It has no Grace row.
+fn plain_report(chosen: Plan, conditions: Conditions) -> Text {
+  report.render(
+    simulation.run(chosen, conditions, :flush_in_trouble),
+    simulation.run(chosen, conditions, :always_flush),
+    batteries: none,
+  )
+}
+
 // Commands
 
 test "a plan is read from a file or from standard input" with scenarios {
@@ -57,11 +66,7 @@ test "both clusters run at the seed, the rate and the loss that were asked for" 
 ) with scenarios {
   with_tool(() => {
     chosen = plan.parse("1s cut A\n2s restore A\n3s end")
-    expected = report.render(
-      simulation.run(chosen, conditions, :flush_in_trouble),
-      simulation.run(chosen, conditions, :always_flush),
-    )
-
+    expected = plain_report(chosen, conditions)
     options = "--seed={conditions.seed} --rate {conditions.rate} --loss {conditions.loss}"
     expect run_command("run plan {options}") == CommandResult { stdout: expected }
   })
@@ -99,7 +104,7 @@ test "a storm is repeated by its seed" with scenarios {
     expect first.exit_code == 0 and first.stdout.contains("of 500 acknowledged")
     expect run_command("storm --for 10s --seed 7") == first
     expect run_command("storm --for 10s --seed 8") != first
-    expected = simulate_and_report(storm_plan(7, 30s, 1), Conditions { seed: 7 })
+    expected = plain_report(storm_plan(7, 30s, 1), Conditions { seed: 7 })
     expect run_command("storm --for 30s --seed 7 --at-once 1").stdout == expected
     expect run_command("storm --for 30s --seed 7").stdout != expected
     for option in ["--for=-1s", "--at-once 0", "--at-once 6"] {
@@ -220,7 +225,7 @@ test "a demo and a storm take batteries too, and so does the cluster that always
     expect run_command("demo calm --battery 1ms") == run_command("demo calm")
     chosen = with_batteries(storm_plan(7, 20s, 5), Batteries { life: 1s, fitted: everyone })
     expect run_command("storm --for 20s --seed 7 --at-once 5 --battery 1s").stdout
-      == simulate_and_report(chosen, Conditions { seed: 7 })
+      == plain_report(chosen, Conditions { seed: 7 })
   })
 }
 
@@ -282,9 +287,7 @@ test "a storm takes a grace, and too long a grace doesn't lose a blackout's writ
       == saved_report("graces/storm.out")
     batteries = Batteries { life: 1s, fitted: everyone, grace: 500ms }
     expect run_command("storm --for 20s --seed 7 --battery 1s --grace 500ms").stdout
-      == simulate_and_report(with_batteries(storm_plan(7, 20s, 3), batteries), Conditions {
-        seed: 7,
-      })
+      == plain_report(with_batteries(storm_plan(7, 20s, 3), batteries), Conditions { seed: 7 })
 
     blackout = run_command("demo blackout --battery 1s --grace 24h").stdout
     expect blackout.contains("5.975s  A B C D E  power warning")

@@ -8,8 +8,9 @@ import ./sim/client { Score }
 import ./sim/machine { State }
 import ./simulation { Change, Event, Outcome }
 
-// `baseline` is the outcome of the same plan on a cluster that always flushes.
-pub fn render(outcome: Outcome, baseline: Outcome, batteries: Batteries? = none) -> Text {
+// `baseline` is the outcome of the same plan on a cluster that always flushes, and `batteries` are
+// the ones that both ran with.
+pub fn render(outcome: Outcome, baseline: Outcome, batteries: Batteries?) -> Text {
   sections: List<Text> = [
     timeline(outcome.events),
     chart.draw(outcome),
@@ -86,7 +87,7 @@ table describe_state(from: State, to: State) -> Str {
   _           | :fast       => "fast mode"
 }
 
-fn summary(outcome: Outcome, baseline: Outcome, batteries: Batteries? = none) -> Text {
+fn summary(outcome: Outcome, baseline: Outcome, batteries: Batteries?) -> Text {
   score = outcome.score
   flushes = outcome.flushes.sum()
   comparable = comparable_flushes(outcome, baseline)

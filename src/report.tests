@@ -118,11 +118,11 @@ test "the timeline shows each event once, when it happened, and a plan's steps t
 }
 
 test "time spent stopped saves nothing" {
-  expect summary(outcome_with(100, 50), outcome_with(100, 500)).contains("saved  450 (90%)\n")
-  expect summary(outcome_with(20, 50), outcome_with(100, 500)).contains("saved  50 (50%)\n")
-  expect summary(outcome_with(0, 5), outcome_with(100, 500))
+  expect summary(outcome_with(100, 50), outcome_with(100, 500), none).contains("saved  450 (90%)\n")
+  expect summary(outcome_with(20, 50), outcome_with(100, 500), none).contains("saved  50 (50%)\n")
+  expect summary(outcome_with(0, 5), outcome_with(100, 500), none)
     .contains("saved  none: it took 5 more\n")
-  expect summary(outcome_with(0, 0), outcome_with(0, 0)).contains("saved  none\n")
+  expect summary(outcome_with(0, 0), outcome_with(0, 0), none).contains("saved  none\n")
 }
 
 test "a node that recovers straight into fast mode changes mode, and a power cut doesn't" {
@@ -137,7 +137,7 @@ test "a node that recovers straight into fast mode changes mode, and a power cut
 
   var outcome = outcome_with(0, 0)
   outcome.events = changes.map(change => Event { at: 1s, node: 0, change })
-  expect summary(outcome, outcome).contains("changes   2 to fast and 1 to careful,")
+  expect summary(outcome, outcome, none).contains("changes   2 to fast and 1 to careful,")
 }
 
 expect period(Outage { from: 2s, to: 3050ms }) == "2.000s to 3.050s (1050 ms)"

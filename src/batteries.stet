@@ -1,5 +1,5 @@
 // Batteries. Who has power depends on the plan alone, so they're worked into it before it runs: a
-// fitted node's cut becomes a warning when its grace ends, and a cut when its battery runs out.
+// fitted node's cut becomes a warning after `time_to_warning`, and a cut when its battery runs out.
 import ./members { NodeId, name_of }
 import ./plan { Plan, Step }
 import ./quorum { Group, nobody }
@@ -7,7 +7,7 @@ import ./quorum { Group, nobody }
 pub type BatteryLife = Duration
   where 1ms <= it <= 24h and it == 1ms * it.ms(), "has to be whole milliseconds, from 1ms to 24h"
 
-// How long a node on its battery carries on before it's warned.
+// The longest that a node on its battery may carry on before it's warned, as the user gave it.
 pub type Grace = Duration
   where 0ms <= it <= 24h and it == 1ms * it.ms(), "has to be whole milliseconds, from 0ms to 24h"
 
@@ -27,12 +27,13 @@ pub Fitted is FromText {
   }
 }
 
-pub data Batteries { life: BatteryLife, fitted: List<NodeId>, grace: Grace = 0ms }
+pub data Batteries { life: BatteryLife, fitted: List<NodeId>, grace: Grace }
 
 // A node that has been warned for this long isn't in fast mode.
 const time_to_heed = 25ms
 
-// A grace ends early if it would leave less of the battery than that (rule 7 in NOTES.md).
+// How long after its cut a node is really warned. It's shorter than the grace if that would leave
+// too little of the battery to heed the warning (rule 7 in NOTES.md).
 pub fn Batteries.time_to_warning(self) -> Duration {
   // Every battery has 25 ms left at the warning, or else all that it ever had.
   claim @life - result >= min(@life, 25ms)
@@ -46,7 +47,7 @@ pub fn Batteries.time_to_warning(self) -> Duration {
 
 // A cut starts these, and a restore stops them.
 type Timer { node: NodeId, kind: TimerKind, ends_at: Duration }
-type TimerKind = grace | battery
+type TimerKind = warning | power_loss
 
 type Supply {
   batteries: Batteries,
@@ -73,14 +74,14 @@ pub fn with_batteries(mains: Plan, batteries: Batteries) -> Plan {
 // A step happens at the next whole millisecond.
 fn rounded_up(time: Duration) -> Duration { 1ms * time.micros().ceil_div(1000) }
 
-// Ends the graces and the batteries that run out ahead of a step at this time.
+// Gives the warnings and the losses of power that are due ahead of a step at this time.
 fn Supply.drain_until(edit self, time: Duration) {
   while @timers.first() is some(timer) and timer.ends_at <= rounded_up(time) {
     at = min(timer.ends_at, time)
     match timer.kind {
       // This does nothing to a node that's already warned.
-      :grace => @steps.push(Step { at, action: :warn([timer.node]) })
-      :battery => {
+      :warning => @steps.push(Step { at, action: :warn([timer.node]) })
+      :power_loss => {
         @steps.push(Step { at, action: :cut([timer.node]) })
         @is_off[timer.node] = true
       }
@@ -108,14 +109,14 @@ fn Supply.cut(edit self, at: Duration, node: NodeId) {
   if not @batteries.fitted.has(node) {
     @steps.push(Step { at, action: :cut([node]) })
   } else if not @is_off[node] and not @timers.any(timer => timer.node == node) {
-    grace = @batteries.time_to_warning()
-    if grace == 0ms {
+    time_to_warning = @batteries.time_to_warning()
+    if time_to_warning == 0ms {
       @steps.push(Step { at, action: :warn([node]) })
     } else {
-      @timers.push(Timer { node, kind: :grace, ends_at: rounded_up(at) + grace })
+      @timers.push(Timer { node, kind: :warning, ends_at: rounded_up(at) + time_to_warning })
     }
 
-    @timers.push(Timer { node, kind: :battery, ends_at: rounded_up(at) + @batteries.life })
+    @timers.push(Timer { node, kind: :power_loss, ends_at: rounded_up(at) + @batteries.life })
     @timers.sort_by(timer => timer.ends_at)
   }
 }

@@ -111,7 +111,7 @@ test "with any two batteries of 25 ms or more, no plan loses a write or stops th
     (25ms, conditions.loss / 4),
     (25ms + 1ms * spare, conditions.loss),
   ] {
-    chosen = with_batteries(warning_plan(conditions.seed), Batteries { life, fitted })
+    chosen = with_batteries(warning_plan(conditions.seed), Batteries { life, fitted, grace: 0ms })
     expect_survives(chosen, Conditions { ..conditions, loss })
   }
 }
@@ -119,7 +119,7 @@ test "with any two batteries of 25 ms or more, no plan loses a write or stops th
 test "two batteries of 25 ms save a blackout at each millisecond around the turn to fast mode" {
   mask = each(0b00011, 0b11000)
   mains = plan.parse("{1ms * each(690..740)} cut all\n800ms end")
-  chosen = with_batteries(mains, Batteries { life: 25ms, fitted: nodes_in(mask) })
+  chosen = with_batteries(mains, Batteries { life: 25ms, fitted: nodes_in(mask), grace: 0ms })
   expect_survives(chosen, Conditions { rate: each(1, 1000) })
 }
 

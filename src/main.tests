@@ -223,7 +223,8 @@ test "a demo and a storm take batteries too, and so does the cluster that always
     expect run_command("demo blackout --battery 24h --fitted all").stdout
       .contains("Unavailable    0.188s in all (always flushing: 0.188s)")
     expect run_command("demo calm --battery 1ms") == run_command("demo calm")
-    chosen = with_batteries(storm_plan(7, 20s, 5), Batteries { life: 1s, fitted: everyone })
+    chosen =
+      with_batteries(storm_plan(7, 20s, 5), Batteries { life: 1s, fitted: everyone, grace: 0ms })
     expect run_command("storm --for 20s --seed 7 --at-once 5 --battery 1s").stdout
       == plain_report(chosen, Conditions { seed: 7 })
   })

@@ -113,10 +113,10 @@ fn summary(outcome: Outcome, baseline: Outcome, batteries: Batteries?) -> Text {
 
 // It's empty unless the grace was shortened.
 fn grace_row(batteries: Batteries?) -> Text {
-  given = batteries else return ""
-  used = given.time_to_warning()
-  if used == given.grace { return "" }
-  row("Grace", ["shortened from {seconds(given.grace)} to {seconds(used)}, to leave time to flush"])
+  bought = batteries else return ""
+  (given, used) = (bought.grace, bought.time_to_warning())
+  if used == given { return "" }
+  row("Grace", ["shortened from {seconds(given)} to {seconds(used)}, to leave time to flush"])
 }
 
 // It's empty if nobody was warned.

@@ -53,7 +53,8 @@ test "a leader's election timeout starts only after the 70 ms of silence" {
 }
 
 test "changes don't share a line if another comes between them" {
-  chosen = with_batteries(plan.parse("3s cut all"), Batteries { life: 25ms, fitted: [1, 3] })
+  chosen =
+    with_batteries(plan.parse("3s cut all"), Batteries { life: 25ms, fitted: [1, 3], grace: 0ms })
   expect timeline(simulation.run(chosen, Conditions {}, :flush_in_trouble).events).lines()[2..7]
     == [
       "   3.000s  A . . . .  power cut in fast mode",

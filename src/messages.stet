@@ -5,7 +5,7 @@ import ./members { NodeId }
 import ./quorum { Confirmed, Mode }
 
 // Each one says whether its sender has been warned that its mains has failed.
-pub data Message { from: NodeId, to: NodeId, term: Term, body: Body, is_warned: Bool = false }
+pub data Message { from: NodeId, to: NodeId, term: Term, body: Body, is_warned: Bool }
 
 pub type Body =
   | canvass(Position)       // Would you vote for a log that ends here?

@@ -101,7 +101,7 @@ pub fn Node.mode(self) -> Mode {
 }
 
 // Handles all that has arrived since the last step, with at most one flush.
-pub fn Node.step(edit self, now: Duration, inputs: [Input], is_warned: Bool = false) -> Output {
+pub fn Node.step(edit self, now: Duration, inputs: [Input], is_warned: Bool) -> Output {
   // It keeps the rules in src/rules.stet. Its moves account for all that it hears and says.
   claim Trail { from: old @state(), moves: result.moves }.leads_to(@state())
   claim not result.moves.is_empty() and hear_only(result.moves, inputs)

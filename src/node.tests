@@ -14,7 +14,7 @@ fn Bench.step(edit self, inputs: [Input]) -> Output {
 }
 
 fn Bench.hear(edit self, from: NodeId, term: Term, body: Body) -> Output {
-  @step([:message(Message { from, to: @node.id, term, body })])
+  @step([:message(Message { from, to: @node.id, term, body, is_warned: false })])
 }
 
 fn Bench.wait(edit self, time: Duration) -> Output {

@@ -14,11 +14,8 @@ fn Driver.run(edit self, time: Duration) {
     fresh = copy @ensemble.sent[@delivered..]
     @delivered = @ensemble.sent.size
     for id in everyone {
-      @ensemble.step(
-        id,
-        @now,
-        fresh.filter(message => message.to == id).map(message => Input.message(message)),
-      )
+      inputs = fresh.filter(message => message.to == id).map(message => Input.message(message))
+      @ensemble.step(id, @now, inputs, is_warned: false)
     }
   }
 }
@@ -26,7 +23,7 @@ fn Driver.run(edit self, time: Duration) {
 test "an ensemble elects a leader, commits from memory, and recovers from a crash" {
   var driver = Driver {}
   driver.run(1s)
-  driver.ensemble.step(0, driver.now, [:write(7)])
+  driver.ensemble.step(0, driver.now, [:write(7)], is_warned: false)
   driver.run(50ms)
   expect driver.ensemble.nodes.all(node => node.committed == 2)
   expect driver.ensemble.receipts.map(receipt => receipt.ack.basis) == [:memory]

@@ -69,7 +69,7 @@ test "isolating all five cuts nobody off" {
 // Those that this node's messages really get to.
 fn reach(take network: Network, from: NodeId) -> List<NodeId> {
   for to in everyone {
-    network.send(0s, Message { from, to, term: 0, body: :support })
+    network.send(0s, Message { from, to, term: 0, body: :support, is_warned: false })
   }
 
   network.take_arrivals(1s).map(message => message.to)

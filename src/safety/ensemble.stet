@@ -38,13 +38,7 @@ pub fn Ensemble.new(policy: Policy) -> Ensemble {
 // A node may be given any time, any writes, any messages that were ever sent to it, and a warning
 // or none. A step whose flush doesn't finish sends nothing, so it's the same as a restart in its
 // place.
-pub fn Ensemble.step(
-  edit self,
-  id: NodeId,
-  now: Duration,
-  inputs: [Input],
-  is_warned: Bool = false,
-) {
+pub fn Ensemble.step(edit self, id: NodeId, now: Duration, inputs: [Input], is_warned: Bool) {
   require inputs.all(
     input => input is not :message(message) or (message.to == id and @sent.has(message))
   )

@@ -201,7 +201,7 @@ fn Adversary.restart(edit self, id: NodeId) {
 }
 
 fn Adversary.forge(edit self, from: NodeId, to: NodeId, term: Int, body: Body) {
-  @cluster.deliver(to, :message(Message { from, to, term, body }))
+  @cluster.deliver(to, :message(Message { from, to, term, body, is_warned: false }))
   @run([to], 2)
 }
 

@@ -6,7 +6,7 @@ fn voting_machine() -> Machine {
   var machine = Machine(1, :flush_in_trouble)
   machine.restore_power(0s)
   body = messages.Body.request_vote(Position { term: 0, size: 0 })
-  machine.deliver(:message(Message { from: 0, to: 1, term: 1, body }))
+  machine.deliver(:message(Message { from: 0, to: 1, term: 1, body, is_warned: false }))
   expect machine.run(0s) is none
   machine
 }
@@ -32,7 +32,8 @@ fn marking_machine() -> Machine {
   var machine = Machine(1, :flush_in_trouble)
   machine.restore_power(0s)
   append = Append { after: Position { term: 0, size: 0 }, entries: [], committed: 0, mode: :fast }
-  machine.deliver(:message(Message { from: 0, to: 1, term: 1, body: :append(append) }))
+  message = Message { from: 0, to: 1, term: 1, body: :append(append), is_warned: false }
+  machine.deliver(:message(message))
   expect machine.run(0s) is none
   machine
 }

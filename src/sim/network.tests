@@ -1,4 +1,6 @@
-fn vote(from: NodeId, to: NodeId) -> Message { Message { from, to, term: 1, body: :vote } }
+fn vote(from: NodeId, to: NodeId) -> Message {
+  Message { from, to, term: 1, body: :vote, is_warned: false }
+}
 
 test "a message arrives once, after 1 to 3 ms" (seed: Int) {
   var network = Network(seed, 0)

@@ -15,12 +15,13 @@ fn node_with(id: NodeId, writes: [WriteId], term: Term = 1) -> Node {
 }
 
 fn hear(edit node: Node, from: NodeId, body: Body) {
-  _ = node.step(1s, [:message(Message { from, to: node.id, term: node.header.term, body })])
+  message = Message { from, to: node.id, term: node.header.term, body, is_warned: false }
+  _ = node.step(1s, [:message(message)], is_warned: false)
 }
 
 fn leader_with(id: NodeId, writes: [WriteId], term: Term = 2) -> Node {
   var node = node_with(id, writes, term - 1)
-  _ = node.step(1s, [])
+  _ = node.step(1s, [], is_warned: false)
   for body in [Body.support, Body.vote] {
     for from in 3..=4 { hear(edit node, from, body) }
   }
@@ -64,9 +65,10 @@ fn machines_with_cards(count: NodeId) -> List<Machine> {
     mode: :careful,
   }
 
+  message = Message { from: 4, to: 0, term: 1, body: :append(append), is_warned: false }
   for edit machine in machines[..count] {
     machine.restore_power(0s)
-    machine.deliver(:message(Message { from: 4, to: 0, term: 1, body: :append(append) }))
+    machine.deliver(:message(message))
     for now in [0ms, 10ms] { _ = machine.run(now) }
     machine.cut_power()
   }
@@ -92,7 +94,8 @@ test "the referee refuses a vote from a node that has forgotten a write" {
   var referee = acknowledge(4, :memory)
   referee.must_recover[1] = true
   body = each(Body.vote, Body.request_vote(end_of([])))
-  output = Output { ..silence, messages: [Message { from: 1, to: 2, term: 2, body }] }
+  message = Message { from: 1, to: 2, term: 2, body, is_warned: false }
+  output = Output { ..silence, messages: [message] }
   expect referee.judge(blank_machines(), node_with(1, []), output) fails :voted_too_soon
 }
 
@@ -100,7 +103,8 @@ test "the referee refuses a vote from a node that's recovering, though it has fo
   var referee = Referee()
   referee.must_recover[1] = true
   card = Card { header: Header { term: 1, mark: FastMark { term: 1, leader: 0 } } }
-  output = Output { ..silence, messages: [Message { from: 1, to: 2, term: 2, body: :vote }] }
+  vote = Message { from: 1, to: 2, term: 2, body: :vote, is_warned: false }
+  output = Output { ..silence, messages: [vote] }
   expect referee.judge(
     blank_machines(),
     Node.boot(1, card, :flush_in_trouble, 0s),
@@ -155,7 +159,7 @@ fn Career.settle(edit self) {
 }
 
 fn Career.hear(edit self, from: NodeId, term: Term, body: Body) {
-  @machine.deliver(:message(Message { from, to: 0, term, body }))
+  @machine.deliver(:message(Message { from, to: 0, term, body, is_warned: false }))
 }
 
 fn Career.win_election(edit self) {

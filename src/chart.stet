@@ -1,11 +1,11 @@
 // Draws a run as one strip for each node, with time going from left to right.
 import ./members { NodeId, everyone, name_of }
-import ./sim/machine { State }
+import ./sim/machine { MachineState }
 import ./simulation { Event, Outcome }
 
 const width = 60
 
-table symbol(state: State) -> Str {
+table symbol(state: MachineState) -> Str {
   :fast       => "-"
   :careful    => "#"
   :recovering => "?"
@@ -29,7 +29,7 @@ pub fn draw(outcome: Outcome) -> Text {
   "{text}  |{gaps.join("")}|\n   {legend}\n"
 }
 
-fn state_at(events: [Event], id: NodeId, time: Duration) -> State {
+fn state_at(events: [Event], id: NodeId, time: Duration) -> MachineState {
   for event in reverse events {
     if event.node == id and event.at <= time and event.change is :state(_, state) { return state }
   }

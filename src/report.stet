@@ -5,7 +5,7 @@ import ./members { NodeId, everyone, name_of }
 import ./quorum { nobody }
 import ./sim/availability { Outage }
 import ./sim/client { Score }
-import ./sim/machine { State }
+import ./sim/machine { MachineState }
 import ./simulation { Change, Event, Outcome }
 
 // `baseline` is the outcome of the same plan on a cluster that always flushes, and `batteries` are
@@ -76,7 +76,7 @@ fn describe(change: Change) -> Str {
   }
 }
 
-table describe_state(from: State, to: State) -> Str {
+table describe_state(from: MachineState, to: MachineState) -> Str {
   :fast       | :off        => "power cut in fast mode"
   _           | :off        => "power cut"
   _           | :recovering => "power on, can't vote until recovered"

@@ -9,7 +9,7 @@ fn outcome_with(acknowledged: Int, flushes: Int) -> Outcome {
     score: Score { offered: 100, from_cards: acknowledged, total_wait: 25ms * acknowledged },
     outages: [],
     events: [],
-    states: List.filled(5, State.careful),
+    states: List.filled(5, MachineState.careful),
     flushes: [flushes, 0, 0, 0, 0],
     lost_writes: 0,
     stays_stopped: false,

@@ -5,14 +5,14 @@ import ./plan { Action, Plan }
 import ./sim/availability { Meter, Outage, has_leader_with_majority }
 import ./sim/client { Client, Rate, Score }
 import ./sim/cluster { Cluster }
-import ./sim/machine { State }
+import ./sim/machine { MachineState }
 import ./sim/network { Network, Percent }
 import ./sim/referee { Referee, Violation }
 
 pub data Conditions { seed: Int = 1, rate: Rate = 50, loss: Percent = 0 }
 
 pub type Change =
-  | state(from: State, to: State)
+  | state(from: MachineState, to: MachineState)
   | elected
   | stepped_down
   | isolated
@@ -27,10 +27,10 @@ pub data Outcome {
   score: Score,
   outages: List<Outage>,
   events: List<Event>,
-  states: List<State>,  // By node, at the end.
-  flushes: List<Int>,   // By node.
-  lost_writes: Int,     // Acknowledged, but now in no memory and on no card.
-  stays_stopped: Bool,  // It wouldn't resume even with the power and the network back.
+  states: List<MachineState>,  // By node, at the end.
+  flushes: List<Int>,          // By node.
+  lost_writes: Int,            // Acknowledged, but now in no memory and on no card.
+  stays_stopped: Bool,         // It wouldn't resume even with the power and the network back.
 }
 
 type World {
@@ -160,7 +160,7 @@ fn World.run_machine(edit self, id: NodeId) {
   }
 }
 
-fn World.note_state(edit self, id: NodeId, was: State) {
+fn World.note_state(edit self, id: NodeId, was: MachineState) {
   state = @cluster.machines[id].state
   if state != was {
     @events.push(Event { at: @now, node: id, change: :state(was, state) })

@@ -39,7 +39,7 @@ test "looking past the end of the plan calls off the warnings, and doesn't count
 test "a leader that's cut off is replaced, and follows when it's back" {
   outcome = outcome_of("1s isolate A\n2s reconnect\n4s end")
   expect outcome.events.filter(event => event.change == :elected).map(event => event.node) == [0, 1]
-  expect outcome.states == List.filled(5, State.fast) and is_serving(outcome)
+  expect outcome.states == List.filled(5, MachineState.fast) and is_serving(outcome)
 }
 
 test "the events say who was cut off, who stepped down and who came back" {

@@ -6,7 +6,7 @@ import ../node { Input, Node, Output, Policy }
 
 pub const flush_time = 10ms
 
-pub type State = off | recovering | careful | fast
+pub type MachineState = off | recovering | careful | fast
 
 // The node can do nothing else until the card has been written.
 type Flushing { output: Output, done_at: Duration }
@@ -28,7 +28,7 @@ pub type Machine {
   pub readonly card: Card = Card {},
   pub readonly flushes: Int = 0,
   // These two follow the node, but change only once its flush has finished.
-  pub readonly state: State = :off,
+  pub readonly state: MachineState = :off,
   pub readonly is_leading: Bool = false,
 }
   claim if @memory is some(memory) and memory.flushing is none { @state == state_of(memory.node) }
@@ -102,7 +102,7 @@ pub fn Machine.run(edit self, now: Duration) -> Output? {
   finished.output
 }
 
-fn state_of(node: Node) -> State {
+fn state_of(node: Node) -> MachineState {
   if node.is_recovering() { :recovering } else if node.mode() == :fast { :fast } else { :careful }
 }
 
@@ -125,7 +125,7 @@ spec fn Machine.is_careful_by(self, now: Duration, deadline: Duration) -> Bool {
 
 // The program never calls this. It runs a warned machine as the simulator does, with one list of
 // arrivals for each millisecond, so that its claim can speak of them all.
-fn state_after(machine: Machine, start: Duration, arrivals: [List<Input>]) -> State {
+fn state_after(machine: Machine, start: Duration, arrivals: [List<Input>]) -> MachineState {
   require machine.is_warned() and machine.is_free_by(start + 10ms)
   require 0s <= start and start + 25ms < end_of_time
 

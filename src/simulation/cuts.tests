@@ -2,7 +2,7 @@
 import random
 import ../members { everyone, name_of }
 import ../plan { Action, Plan, Step }
-import ../sim/machine { State }
+import ../sim/machine { MachineState }
 import ../simulation { Conditions }
 import ./helpers { expect_survives, is_serving, nodes_in, outcome_of, shuffled_cuts }
 
@@ -19,7 +19,7 @@ test "cuts that come one at a time lose nothing, in any order and at any pace" (
   cuts = shuffled_cuts(edit rng, times)
   outcome = outcome_of("{cuts}{at + 1s} restore all\n{at + 3s} end", order_seed)
   expect outcome.lost_writes == 0 and is_serving(outcome)
-  expect outcome.states == List.filled(5, State.fast)
+  expect outcome.states == List.filled(5, MachineState.fast)
 }
 
 // The first cut comes at any moment, and the rest as close behind it as the rule allows.

@@ -2,14 +2,14 @@
 import ../members { NodeId, everyone, name_of }
 import ../plan
 import ../sim/client { Rate }
-import ../sim/machine { State }
+import ../sim/machine { MachineState }
 import ../simulation { Conditions }
 import ./helpers { is_serving, outcome_of }
 
 test "a healthy cluster stops flushing once it's in fast mode" {
   short = outcome_of("1s end")
   long = outcome_of("20s end")
-  expect long.flushes == short.flushes and long.states == List.filled(5, State.fast)
+  expect long.flushes == short.flushes and long.states == List.filled(5, MachineState.fast)
   expect long.score.from_memory == short.score.from_memory + 950
   expect long.outages.size == 1  // The first election.
 }
@@ -23,7 +23,8 @@ test "a cluster that always flushes acknowledges nothing from memory, and keeps 
 test "when any one node goes in steady fast mode, everyone else flushes within 100 ms" {
   gone: NodeId = each(0..5)
   outcome = outcome_of("1s cut {name_of(gone)}\n1100ms end", each(0..10))
-  expect outcome.states == everyone.map(id => if id == gone { State.off } else { State.careful })
+  expect outcome.states
+    == everyone.map(id => if id == gone { MachineState.off } else { MachineState.careful })
 }
 
 // It's slowest when the leader turns fast just before it notices, so that everyone flushes twice.

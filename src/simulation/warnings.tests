@@ -3,7 +3,7 @@ import random
 import ../members { NodeId, everyone, name_of }
 import ../plan { Action, Plan, Step }
 import ../sim/client { Rate }
-import ../sim/machine { State }
+import ../sim/machine { MachineState }
 import ../simulation { Change, Conditions, Event, Outcome }
 import ./helpers { ends_leading, expect_survives, is_serving, nodes_in, outcome_of }
 
@@ -21,7 +21,7 @@ test "a warned node flushes at once, or right after the flush that marks its car
   outcome = outcome_of("{at} warn {name_of(id)}\n2s end")
   expected: Duration? = if at <= fast_at - 10ms { none } else { max(at, fast_at + 1ms) + 10ms }
   expect outcome.time_of(id, :state(:fast, :careful), 0s) == expected
-  expect outcome.states == List.filled(5, State.careful) and is_serving(outcome)
+  expect outcome.states == List.filled(5, MachineState.careful) and is_serving(outcome)
 }
 
 test "outside fast mode, a warning changes nothing" (conditions: Conditions, mask: u8) {
@@ -80,7 +80,7 @@ pub fn warning_plan(seed: Int) -> Plan {
 
 // Follows the timeline, a millisecond at a time.
 pub data Watch {
-  states: [State; 5] = [State.careful; 5],
+  states: [MachineState; 5] = [MachineState.careful; 5],
   is_leading: [Bool; 5] = [false; 5],
   warned_at: [Duration?; 5] = [none; 5],
   side: List<NodeId> = [],

@@ -118,29 +118,19 @@ fn Node.send_appends(edit self, is_heartbeat: Bool) -> List<Message> {
       and append.mode == @mode()
   }
 
+  :leader(leadership) = edit @role else return []
+  sent_before = replace(edit leadership.sent, [@log.size; member_count])
   var messages = List<Message>()
-  mode = @mode()
-  if edit @role is :leader(leadership) {
-    for to in 0..member_count {
-      sent = leadership.sent[to]
-      if to == @id or (sent == @log.size and not is_heartbeat) { continue }
-      append = Append {
-        after: end_of(@log[..sent]),
-        entries: @log[sent..],
-        committed: @committed,
-        mode,
-      }
-
-      messages.push(Message {
-        from: @id,
-        to,
-        term: @header.term,
-        body: :append(append),
-        is_warned: @is_warned,
-      })
-
-      leadership.sent[to] = @log.size
+  for to, sent in sent_before {
+    if to == @id or (sent == @log.size and not is_heartbeat) { continue }
+    append = Append {
+      after: end_of(@log[..sent]),
+      entries: @log[sent..],
+      committed: @committed,
+      mode: @mode(),
     }
+
+    messages.push(@message_to(to, :append(append)))
   }
 
   messages

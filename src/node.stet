@@ -42,9 +42,8 @@ pub type Node {
   role: Role,
   timeout_at: Duration,
   announce_at: Duration,
-  is_warned: Bool = false,             // Its mains has failed, so it may lose power at any moment.
-  has_heard_old_leader: Bool = false,  // In this step, from a term that is over.
-  card: ProofOnly<Card>,               // What the card holds, once every flush so far has finished.
+  is_warned: Bool = false,  // Its mains has failed, so it may lose power at any moment.
+  card: ProofOnly<Card>,    // What the card holds, once every flush so far has finished.
 }
   claim @card.header == @saved_header
   claim @flushed <= @log.size and @log[..@flushed].is_prefix_of(@card.log)
@@ -157,7 +156,7 @@ pub fn Node.step(edit self, now: Duration, inputs: [Input], is_warned: Bool) -> 
   claim if old @is_recovering() and not inputs.any(input => is_answer(input)) { @is_recovering() }
 
   @is_warned = is_warned
-  var messages = List<Message>()
+  var messages = List<Message>(), has_heard_old_leader = false
   spec var trail = Trail { from: @state() }
   for at, input in inputs {
     invariant trail.from == old @state() and trail.leads_to(@state())
@@ -177,6 +176,7 @@ pub fn Node.step(edit self, now: Duration, inputs: [Input], is_warned: Bool) -> 
       @is_recovering()
     }
 
+    if @is_from_old_leader(input) { has_heard_old_leader = true }
     reply = @handle(now, input)
     spec trail = trail.then(input_move(trail.end(), input, @state(), reply))
     if take reply is some(message) { messages.push(message) }
@@ -189,10 +189,15 @@ pub fn Node.step(edit self, now: Duration, inputs: [Input], is_warned: Bool) -> 
   acks = @commit()
   spec trail = trail.then(quiet_move(trail.end(), @state()))
   proof holders_are_live(self, acks)
-  news = @announce(now)
+  news = @announce(now, has_heard_old_leader)
   spec trail = trail.then(Move { before: trail.end(), after: @state(), said: news })
   messages.append(news)
   Output { flush, messages, acks, moves: proof_only(trail.moves) }
+}
+
+// It's from a leader that doesn't know that its term is over.
+fn Node.is_from_old_leader(self, input: Input) -> Bool {
+  input is :message(message) and message.term < @header.term and message.body is :append(_)
 }
 
 // Returns the reply, if there is one.
@@ -242,10 +247,7 @@ fn Node.handle(edit self, now: Duration, input: Input) -> Message? {
 
 fn Node.receive(edit self, now: Duration, message: Message) -> Body? {
   // The sender of an old message will hear of the new term, since no node stays quiet for long.
-  if message.term < @header.term {
-    if message.body is :append(_) { @has_heard_old_leader = true }
-    return none
-  }
+  if message.term < @header.term { return none }
 
   if message.term > @header.term { @enter_term(now, message.term) }
   if edit @role is :leader(leadership) {
@@ -337,7 +339,7 @@ fn Node.flush_if_needed(edit self) -> Flush? {
 }
 
 // Returns what the node says unasked. It says it again at each heartbeat, in case it was lost.
-fn Node.announce(edit self, now: Duration) -> List<Message> {
+fn Node.announce(edit self, now: Duration, has_heard_old_leader: Bool) -> List<Message> {
   proved require @state().is_flushed()
   claim Move { before: old @state(), after: @state(), said: result }.is_lawful()
   claim @is_recovering() == old @is_recovering() and @contact() == old @contact()
@@ -351,7 +353,6 @@ fn Node.announce(edit self, now: Duration) -> List<Message> {
 
   is_due = now >= @announce_at
   if is_due { @announce_at = now + heartbeat_interval }
-  has_heard_old_leader = replace(edit @has_heard_old_leader, false)
   match @role {
     // It would be quiet until its election timeout, while that leader might go on in fast mode.
     :waiting if @is_warned and has_heard_old_leader => @to_all_but(only(@id), :warning)

@@ -50,6 +50,8 @@ pub type Node {
   // The mark stays until recovery is over, so another power cut doesn't make the node forget it.
   claim if @role is :recovering(recovery) { @header.mark == recovery.mark }
   claim @header.mark is none or @role is :recovering(_) | :follower(_) | :leader(_)
+  // A warned follower is careful, whatever mode its leader sends.
+  claim if @is_warned and @role is :follower(_) { @header.mark is none }
   // A follower that the leader knows is gone counts only for what's on its card.
   claim if @role is :leader(leadership) { leadership.discounts_the_lost(@id) }
 
@@ -155,9 +157,10 @@ pub fn Node.step(edit self, now: Duration, inputs: [Input], is_warned: Bool) -> 
 
   claim if old @is_recovering() and not inputs.any(input => is_answer(input)) { @is_recovering() }
 
-  @is_warned = is_warned
-  var messages = List<Message>(), has_heard_old_leader = false
   spec var trail = Trail { from: @state() }
+  @heed_warning(is_warned)
+  spec trail = trail.then(quiet_move(trail.end(), @state()))
+  var messages = List<Message>(), has_heard_old_leader = false
   for at, input in inputs {
     invariant trail.from == old @state() and trail.leads_to(@state())
     invariant hear_only(trail.moves, inputs)
@@ -195,6 +198,15 @@ pub fn Node.step(edit self, now: Duration, inputs: [Input], is_warned: Bool) -> 
   Output { flush, messages, acks, moves: proof_only(trail.moves) }
 }
 
+// A warned follower turns careful here, without waiting to be told. A leader counts its own warning
+// as trouble when it chooses everyone's mode, in `watch_followers`.
+fn Node.heed_warning(edit self, is_warned: Bool) {
+  claim quiet_move(old @state(), @state()).is_lawful()
+
+  @is_warned = is_warned
+  if is_warned and @role is :follower(_) { @header.mark = none }
+}
+
 // It's from a leader that doesn't know that its term is over.
 fn Node.is_from_old_leader(self, input: Input) -> Bool {
   input is :message(message) and message.term < @header.term and message.body is :append(_)
@@ -218,11 +230,11 @@ fn Node.handle(edit self, now: Duration, input: Input) -> Message? {
 
   claim if result is some(reply) { reply.is_warned == @is_warned }
 
-  // A follower takes its mode from its leader, though a warning overrules that before the flush.
+  // A follower takes its mode from its leader, unless it's warned.
   claim if input is :message(message)
       and message.body is :append(append)
       and message.term == @header.term {
-    @is_recovering() or @mode() == append.mode
+    @is_recovering() or @mode() == if @is_warned { :careful } else { append.mode }
   }
 
   // A question tells a leader that the asker has lost its memory.
@@ -284,6 +296,7 @@ fn Node.enter_term(edit self, now: Duration, term: Term) {
 // Changing the mode changes the header, so the step ends with a flush.
 fn Node.set_mode(edit self, mode: Mode, leader: NodeId) {
   require @role is :follower(_) | :leader(_)
+  proved require if @is_warned and @role is :follower(_) { mode == :careful }
 
   @header.mark = match mode {
     :fast => FastMark { term: @header.term, leader }

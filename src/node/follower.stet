@@ -18,7 +18,7 @@ fn Node.follow(edit self, now: Duration, leader: NodeId, append: Append) -> Body
   }
 
   @take_role(now, :follower(Following { leader, heard_at: now, matched }))
-  @set_mode(append.mode, leader)
+  @set_mode(if @is_warned { :careful } else { append.mode }, leader)
   if fits { return none }
 
   // Either the log is too short, or it differs somewhere after what's known to be committed.
@@ -43,10 +43,6 @@ fn Node.watch_leader(edit self, now: Duration) {
     @header.mark = none
     @role = :waiting
   }
-
-  // A warning overrules the mode that the leader sent. This comes before the step's flush, so being
-  // told to turn fast costs a warned node nothing.
-  if @is_warned and @role is :follower(_) { @header.mark = none }
 }
 
 fn Node.confirm(edit self) -> List<Message> {

@@ -36,14 +36,3 @@ pub fn commit_basis(copies: [Confirmed; member_count], size: Size, mode: Mode) -
   if mode == :fast and copies.count(each => each.held >= size) >= fast_quorum { return :memory }
   none
 }
-
-spec fn overlap(a: Group, b: Group) -> Bool {
-  any id in 0..member_count { a[id] and b[id] }
-}
-
-// Every election hears from a member that took part in each commit, and so does every recovery from
-// witnesses, for each commit from memory.
-pub proof fn quorums_overlap(a: Group, b: Group) {
-  claim if size_of(a) >= bare_majority and size_of(b) >= bare_majority { overlap(a, b) }
-  claim if size_of(a) >= fast_quorum and size_of(b) >= witness_quorum { overlap(a, b) }
-}

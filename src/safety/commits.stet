@@ -97,11 +97,12 @@ proof fn chosen_entries_match(history: History, a: [Entry], b: [Entry], pledge: 
   decreases a.size + b.size
   claim pledge.size <= a.size and pledge.size <= b.size and a[..pledge.size] == b[..pledge.size]
 
+  // Each log is shortened until it ends in the pledge's term. Then one starts with the other.
   if last_term(a) > pledge.term {
     later_log_has_it(history, a, pledge)
     chosen_entries_match(history, a[..a.size - 1], b, pledge)
   } else if last_term(b) > pledge.term {
-    later_log_has_it(history, b, pledge)  // The same, for the other log.
+    later_log_has_it(history, b, pledge)
     chosen_entries_match(history, a, b[..b.size - 1], pledge)
   } else if a.size <= b.size {
     logs_match(history, a, b)
@@ -190,12 +191,18 @@ proof fn states_agree(history: History, time: Int, id: NodeId, other_time: Int, 
   spec both = min(a.committed, b.committed)
   claim a.committed <= a.log.size and b.committed <= b.log.size and a.log[..both] == b.log[..both]
 
+  // Leaders built the first node's log, and it covers a chosen pledge for all that it has
+  // committed.
   logs_are_genuine(history, time, id)
-  logs_are_genuine(history, other_time, other)  // Each step is taken for both nodes.
   commit_is_chosen(history, time, id)
-  commit_is_chosen(history, other_time, other)  // Likewise.
   in_a = history.grounds(time, id)
+
+  // The other node's commits rest on a pledge of their own, perhaps from another term.
+  logs_are_genuine(history, other_time, other)
+  commit_is_chosen(history, other_time, other)
   in_b = history.grounds(other_time, other)
+
+  // Matching a log with itself shows that it's at least as long as its pledge.
   if a.committed > 0 { chosen_entries_match(history, a.log, a.log, in_a) }
   if b.committed > 0 { chosen_entries_match(history, b.log, b.log, in_b) }
   if both > 0 { logs_agree(history, a.log, in_a, b.log, in_b) }

@@ -86,10 +86,13 @@ proof fn witness_is_real(history: History, time: Int, peer: NodeId, mark: FastMa
 
   recall(history, time, move.after.id)
   log_moves_forward(history, time)
+
+  // Either the node counted this witness already, or it has just heard an answer that was really
+  // sent.
   if move.before.backers[peer] {
     kept_witness_is_real(history, time, move.after.id, peer, mark)
   } else if move.heard is some(answer) {
-    trace_back(history, time, answer)  // A new witness has just answered.
+    trace_back(history, time, answer)
   }
 }
 

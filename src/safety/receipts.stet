@@ -63,8 +63,10 @@ proof fn pledger_has_write(history: History, id: NodeId, receipt: Receipt) {
   receipt_is_chosen(history, receipt)
   pledge_is_kept(history, history.end(), id, receipt.pledge())
   logs_are_genuine(history, history.end(), id)
-  covering_log_has_write(history, now.log, receipt)       // A kept pledge has the write itself,
-  covering_log_has_write(history, now.card.log, receipt)  // in memory or on the card.
+
+  // A kept pledge only says how far a log reaches. These show that the write itself is there.
+  covering_log_has_write(history, now.log, receipt)
+  covering_log_has_write(history, now.card.log, receipt)
 }
 
 proof fn leader_has_write(history: History, id: NodeId, receipt: Receipt) {

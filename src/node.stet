@@ -163,7 +163,6 @@ pub fn Node.step(edit self, now: Duration, inputs: [Input], is_warned: Bool) -> 
   var messages = List<Message>(), has_heard_old_leader = false
   for at, input in inputs {
     invariant trail.from == old @state() and trail.leads_to(@state())
-    invariant hear_only(trail.moves, inputs)
     invariant every message in messages { was_said(trail.moves, message) }
     invariant if has_lost_one(old @contact(), @contact()) { @is_troubled(now) }
     invariant every message in messages { message.body is not :accepted(_) }
@@ -175,6 +174,8 @@ pub fn Node.step(edit self, now: Duration, inputs: [Input], is_warned: Bool) -> 
     }
 
     invariant if @is_recovering() { messages.is_empty() }
+
+    // Only an answer ends recovery. The prover can find this too, but takes a long search.
     invariant if old @is_recovering() and not inputs[..at].any(each => is_answer(each)) {
       @is_recovering()
     }

@@ -191,14 +191,17 @@ proof fn states_agree(history: History, time: Int, id: NodeId, other_time: Int, 
   spec both = min(a.committed, b.committed)
   claim a.committed <= a.log.size and b.committed <= b.log.size and a.log[..both] == b.log[..both]
 
-  // Leaders built the first node's log, and it covers a chosen pledge for all that it has
-  // committed.
+  // Leaders built this node's log, so where it ends says what's in it.
   logs_are_genuine(history, time, id)
+
+  // All that it has committed rests on a chosen pledge, which its log covers.
   commit_is_chosen(history, time, id)
   in_a = history.grounds(time, id)
 
-  // The other node's commits rest on a pledge of their own, perhaps from another term.
+  // Leaders built the other node's log too, so the two can be compared by where they end.
   logs_are_genuine(history, other_time, other)
+
+  // The other node's commits rest on a chosen pledge of their own, perhaps from another term.
   commit_is_chosen(history, other_time, other)
   in_b = history.grounds(other_time, other)
 

@@ -62,7 +62,6 @@ pub fn Ensemble.restart(edit self, id: NodeId, now: Duration, policy: Policy) {
   spec from = @nodes[id].state()
   @nodes[id] = Node.boot(id, @cards[id], policy, now)
   spec move = Move { before: from, after: @nodes[id].state(), is_restart: true }
-  prove move.is_lawful()
   proof history_grows(@history.moves, Trail { from, moves: [move] })
   @history = proof_only(History { moves: @history.moves + [move] })
 }

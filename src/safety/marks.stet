@@ -84,11 +84,7 @@ proof fn witness_is_real(history: History, time: Int, peer: NodeId, mark: FastMa
 
   claim history.has_witnessed(time, peer, mark, move.after.log)
 
-  recall(history, time, move.after.id)
-  log_moves_forward(history, time)
-
-  // Either the node counted this witness already, or it has just heard an answer that was really
-  // sent.
+  // Either the node counted this witness already, or the witness has just answered.
   if move.before.backers[peer] {
     kept_witness_is_real(history, time, move.after.id, peer, mark)
   } else if move.heard is some(answer) {

@@ -64,8 +64,10 @@ proof fn pledger_has_write(history: History, id: NodeId, receipt: Receipt) {
   pledge_is_kept(history, history.end(), id, receipt.pledge())
   logs_are_genuine(history, history.end(), id)
 
-  // A kept pledge only says how far a log reaches. These show that the write itself is there.
+  // A kept pledge only says how far the log reaches. This shows that the write itself is in it.
   covering_log_has_write(history, now.log, receipt)
+
+  // A pledge from cards is kept on the card too, which gives the last claim.
   covering_log_has_write(history, now.card.log, receipt)
 }
 

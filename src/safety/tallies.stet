@@ -22,7 +22,6 @@ proof fn match_is_true(history: History, time: Int, id: NodeId) {
   recall(history, time - 1, id)
   move = history.moves[time - 1]
   if move.after.id != id { return }
-  log_moves_forward(history, time - 1)
   if move.heard is some(message) and move.taken_append() is some(append) {
     sent = history.said_at(time - 1, message)
     trace_back(history, time - 1, message)
